@@ -1,0 +1,3 @@
+# Which Layer Came First
+
+A UDP server that keeps the order of an excavation's layers.

@@ -1,0 +1,64 @@
+// These tests run the real main on a simulated network, disk and clock.
+import server/scenarios { checkpoint, power_loss, send_sigterm, start, udp_connect_to, write_bytes }
+
+with scenarios
+
+fn with_server(scenario: fn()) {
+  scenarios.run(main, settings: ["--listen", "127.0.0.1:8090"], scenario)
+}
+
+// Sends one datagram, and returns the reply without its last newline. It's empty if none came.
+fn send(datagram: [u8], tablet: Str = "tablet") -> Text {
+  udp_connect_to(tablet, 8090)
+  write_bytes(tablet, datagram, 5s).bytes().utf8_lossy().trim_suffix("\n")
+}
+
+test "observations are numbered, and survive a power cut" {
+  with_server(() => {
+    expect send("a1 record 101 above 102") == "a1: recorded #1"
+    expect send("a2 record 103 cuts 101") == "a2: recorded #2"
+    power_loss()
+    start([])
+    expect send("a3 record 102 equals 205") == "a3: recorded #3"
+    expect send("q list")
+      == "q: observations 3\n#1 101 above 102\n#2 103 cuts 101\n#3 102 equals 205"
+  })
+}
+
+test "capitals and extra spaces make no difference, except in the tag" {
+  with_server(() => {
+    expect send(" Ann-1\tRecord  T2/17A ABOVE Natural\r\n") == "Ann-1: recorded #1"
+    expect send("q list") == "q: observations 1\n#1 t2/17a above natural"
+  })
+}
+
+test "a mistake is explained, and records nothing" {
+  with_server(() => {
+    expect send("a").starts_with("a: error usage ")
+    expect send("a dig 101").starts_with("a: error usage ")
+    expect send(['a', ' ', 0xff]).starts_with("a: error usage ")
+    expect send("a record 101 beside 102").starts_with("a: error bad-observation ")
+    expect send("a record 101 above 102 103").starts_with("a: error bad-observation ")
+    expect send("a record 101 above (102)").starts_with("a: error bad-layer ")
+    expect send("a record 101 above {"x".repeat(33)}").starts_with("a: error bad-layer ")
+    expect send("q list") == "q: observations 0"
+  })
+}
+
+test "noise, an oversized datagram and the server's own replies get no reply" {
+  with_server(() => {
+    expect send([0, 1, 0xff]) == ""
+    expect send("\n") == ""
+    expect send("q list{" ".repeat(max_request_size)}") == ""
+    expect send(send("q list")) == ""
+    expect send(send("q dig")) == ""
+  })
+}
+
+test "the server stops cleanly when it's told to" {
+  with_server(() => {
+    since = checkpoint()
+    send_sigterm()
+    expect since.exit_codes() == [0]
+  })
+}

@@ -1,0 +1,39 @@
+// Carries out one request. A change is confirmed only once it's on disk, and a question sees only
+// what's on disk.
+import server/rules
+import ./reply { Reply }
+import ./request { Change, Question }
+import ./state { database }
+
+// Returns the datagram to send back, if any.
+pub fn respond(datagram: [u8]) -> Text? {
+  (tag, body) = try request.split_tag(datagram)
+  reply_to(body).datagram(tag)
+}
+
+fn reply_to(body: [u8]) -> Reply {
+  parsed = request.parse(body) catch mistake { return Reply.error(mistake.code, mistake.advice) }
+  match parsed {
+    :change(change) => make_change(change)
+    :question(question) => answer(question)
+  }
+}
+
+fn make_change(change: Change) -> Reply {
+  :record(observation) = change
+  number = database.change(
+    rules.no_caller(),
+    (state, _) => state.notebook.add(observation),
+  ) catch e {
+    Log.line("can't save a change: {e}")
+    return Reply.error("not-confirmed", "the server couldn't be sure of saving that")
+  }
+
+  :line("recorded #{number}")
+}
+
+fn answer(question: Question) -> Reply {
+  match question {
+    :list => :listing("observations", database.state().notebook.all_evidence())
+  }
+}

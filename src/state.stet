@@ -1,0 +1,14 @@
+// Everything that the server saves.
+import server/saved_state
+import server/store
+import ./notebook { Notebook }
+
+pub type State { pub notebook: Notebook = Notebook.new() }
+
+pub State is store.Tables
+
+pub const database = saved_state.Database<State>.new()
+
+pub State is saved_state.Stored {
+  fn rules(_before: State, _after: State, edit _tx: saved_state.Tx) {}
+}
