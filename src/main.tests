@@ -13,6 +13,13 @@ fn send(datagram: [u8], tablet: Str = "tablet") -> Text {
   write_bytes(tablet, datagram, 5s).bytes().utf8_lossy().trim_suffix("\n")
 }
 
+// Fills an empty notebook, so the observations are numbered from 1.
+fn record_all(observations: List<Text>) {
+  for i, text in observations {
+    expect send("setup-{i} record {text}") == "setup-{i}: recorded #{i + 1}"
+  }
+}
+
 test "observations are numbered, and survive a power cut" {
   with_server(() => {
     expect send("a1 record 101 above 102") == "a1: recorded #1"
@@ -22,6 +29,23 @@ test "observations are numbered, and survive a power cut" {
     expect send("a3 record 102 equals 205") == "a3: recorded #3"
     expect send("q list")
       == "q: observations 3\n#1 101 above 102\n#2 103 cuts 101\n#3 102 equals 205"
+  })
+}
+
+test "a comparison comes with its chain of evidence" {
+  with_server(() => {
+    record_all(["101 above 102", "103 cuts 101", "102 equals 205"])
+    expect send("q compare 103 102") == "q: younger 2\n#2 103 cuts 101\n#1 101 above 102"
+    expect send("q compare 205 101") == "q: older 2\n#1 101 above 102\n#3 102 equals 205"
+    expect send("q compare 205 102") == "q: same 1\n#3 102 equals 205"
+    expect send("q compare 205 300") == "q: unknown 0"
+  })
+}
+
+test "a layer's own observations are listed, once each" {
+  with_server(() => {
+    record_all(["1 above 2", "2 above 3", "3 above 21", "2 equals 2"])
+    expect send("q list 2") == "q: observations 3\n#1 1 above 2\n#2 2 above 3\n#4 2 equals 2"
   })
 }
 

@@ -1,13 +1,25 @@
 // The site's notebook, which holds the observations. No conclusion is ever stored.
 import server/store
-import ./observation { Evidence, Observation }
+import ./observation { Evidence, Layer, Observation }
 
 data Entry { observation: Observation }
+data EntryIndexes { layer: store.Index<Layer> }
+
+EntryIndexes is store.Indexes<Int, Entry> {
+  fn add_keys(edit self, _number: Int, entry: Entry) {
+    match entry.observation {
+      :relation(first, _, second) => {
+        @layer.add(first)
+        @layer.add(second)
+      }
+    }
+  }
+}
 
 // `revision` counts the changes so far. An observation's number is the revision that added it.
 pub type Notebook {
   pub readonly revision: Int = 0,
-  entries: store.Table<Int, Entry> = store.Table(),
+  entries: store.Table<Int, Entry, store.InMemory, EntryIndexes> = store.Table(),
 }
 
 pub Notebook is store.Tables
@@ -21,8 +33,17 @@ pub fn Notebook.add(edit self, observation: Observation) -> Int {
   @revision
 }
 
-pub fn Notebook.all_evidence(self) -> List<Evidence> {
-  @entries.all()
-    .to_list()
-    .map(((number, entry)) => Evidence { number, observation: entry.observation })
+// The site as the notebook describes it.
+pub type Site { notebook: read Notebook }
+
+pub fn Notebook.site(self) -> Site { Site { notebook: self } }
+
+pub fn Site.all_evidence(self) -> List<Evidence> { evidence_in(@notebook.entries.all().to_list()) }
+
+pub fn Site.evidence_about(self, layer: Layer) -> List<Evidence> {
+  evidence_in(@notebook.entries.all_with_key(it => it.layer, layer).to_list())
+}
+
+fn evidence_in(rows: [(Int, Entry)]) -> List<Evidence> {
+  rows.map(((number, entry)) => Evidence { number, observation: entry.observation })
 }

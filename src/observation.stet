@@ -13,3 +13,12 @@ pub type Observation = | relation(first: Layer, relation: Relation, second: Laye
 
 // An observation, with the number that it was recorded under.
 pub data Evidence { number: Int, observation: Observation }
+
+// Returns the layer that this observation puts below `layer` or level with it, if any.
+pub fn Observation.next_layer_down(self, layer: Layer) -> Layer? {
+  match self {
+    :relation(first, _, second) if first == layer => second
+    :relation(first, :equals, second) if second == layer => first
+    else => none
+  }
+}

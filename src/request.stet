@@ -10,11 +10,11 @@ fn is_tag(text: Str) -> Bool {
 }
 
 pub type Change = | record(Observation)
-pub type Question = | list
+pub type Question = compare(Layer, Layer) | list(Layer?)
 pub type Request = change(Change) | question(Question)
 
 pub table Mistake | code: Str         | advice: Str {
-  usage           | "usage"           | "expected record or list"
+  usage           | "usage"           | "expected record OBSERVATION, compare LAYER LAYER or list [LAYER]"
   observation     | "bad-observation" | "expected LAYER above|cuts|equals LAYER"
   layer           | "bad-layer"       | "a layer's name is 1 to 32 of a-z 0-9 - _ . /"
 }
@@ -31,7 +31,9 @@ pub fn parse(body: [u8]) -> Request fails Mistake {
   verb = words.first() else fail :usage
   match (verb.lower_ascii()[..], words[1..]) {
     ("record", rest) => :change(:record(parse_observation(rest)))
-    ("list", []) => :question(:list)
+    ("compare", [first, second]) => :question(:compare(parse_layer(first), parse_layer(second)))
+    ("list", []) => :question(:list(none))
+    ("list", [layer]) => :question(:list(parse_layer(layer)))
     else => fail :usage
   }
 }

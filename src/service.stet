@@ -1,6 +1,8 @@
 // Carries out one request. A change is confirmed only once it's on disk, and a question sees only
 // what's on disk.
 import server/rules
+import ./notebook { Site }
+import ./order
 import ./reply { Reply }
 import ./request { Change, Question }
 import ./state { database }
@@ -15,7 +17,7 @@ fn reply_to(body: [u8]) -> Reply {
   parsed = request.parse(body) catch mistake { return Reply.error(mistake.code, mistake.advice) }
   match parsed {
     :change(change) => make_change(change)
-    :question(question) => answer(question)
+    :question(question) => answer(database.state().notebook.site(), question)
   }
 }
 
@@ -32,8 +34,13 @@ fn make_change(change: Change) -> Reply {
   :line("recorded #{number}")
 }
 
-fn answer(question: Question) -> Reply {
+fn answer(site: Site, question: Question) -> Reply {
   match question {
-    :list => :listing("observations", database.state().notebook.all_evidence())
+    :compare(first, second) => {
+      comparison = order.compare(site, first, second)
+      :listing(comparison.age.name, comparison.chain)
+    }
+    :list(none) => :listing("observations", site.all_evidence())
+    :list(some(layer)) => :listing("observations", site.evidence_about(layer))
   }
 }

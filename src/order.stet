@@ -1,0 +1,20 @@
+// Works out which of two layers came first.
+import ./descent { Descent }
+import ./notebook { Site }
+import ./observation { Evidence, Layer }
+
+pub type Age = older | younger | same | unknown
+
+// The chain runs from the younger layer to the older, or for `same` from the first to the second.
+pub data Comparison { age: Age, chain: List<Evidence> }
+
+// Says whether `first` is older than `second`, younger, or the same.
+pub fn compare(site: Site, first: Layer, second: Layer) -> Comparison {
+  if Descent(site, first).chain_to(second) is some(chain) {
+    is_level = chain.all(evidence => evidence.observation is :relation(_, :equals, _))
+    return Comparison { age: if is_level { :same } else { :younger }, chain }
+  }
+
+  chain = Descent(site, second).chain_to(first) else return Comparison { age: :unknown, chain: [] }
+  Comparison { age: :older, chain }
+}
