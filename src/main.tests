@@ -1,4 +1,5 @@
 // These tests run the real main on a simulated network, disk and clock.
+import tasks
 import server/scenarios { checkpoint, power_loss, send_sigterm, start, udp_connect_to, write_bytes }
 
 with scenarios
@@ -39,6 +40,26 @@ test "a comparison comes with its chain of evidence" {
     expect send("q compare 205 101") == "q: older 2\n#1 101 above 102\n#3 102 equals 205"
     expect send("q compare 205 102") == "q: same 1\n#3 102 equals 205"
     expect send("q compare 205 300") == "q: unknown 0"
+  })
+}
+
+test "a contradiction is refused with the chain that it contradicts" {
+  with_server(() => {
+    record_all(["101 above 102", "103 cuts 101"])
+    expect send("a record 102 above 103") == "a: refused 2\n#2 103 cuts 101\n#1 101 above 102"
+    expect send("b record 102 cuts 102") == "b: refused 0"
+    expect send("q list").starts_with("q: observations 2\n")
+  })
+}
+
+test "when three tablets close a loop at once, just one is refused" {
+  with_server(() => {
+    replies = simulate(only: [], () => tasks.map_index(3, i => {
+      send("t{i} record {i} above {(i + 1) % 3}", tablet: "tablet-{i}")
+    }))
+
+    expect replies.count(reply => reply.contains(": recorded #")) == 2
+    expect replies.count(reply => reply.contains(": refused 2\n")) == 1
   })
 }
 

@@ -1,7 +1,7 @@
 // Works out which of two layers came first.
 import ./descent { Descent }
 import ./notebook { Site }
-import ./observation { Evidence, Layer }
+import ./observation { Evidence, Layer, Observation }
 
 pub type Age = older | younger | same | unknown
 
@@ -17,4 +17,16 @@ pub fn compare(site: Site, first: Layer, second: Layer) -> Comparison {
 
   chain = Descent(site, second).chain_to(first) else return Comparison { age: :unknown, chain: [] }
   Comparison { age: :older, chain }
+}
+
+// Returns the chain that would make a layer older than itself if `proposed` were recorded too.
+// It's empty if `proposed` does that alone.
+pub fn find_conflict(site: Site, proposed: Observation) -> List<Evidence>? {
+  match proposed {
+    :relation(upper, :above | :cuts, lower) => Descent(site, lower).chain_to(upper)
+    :relation(first, :equals, second) => {
+      known = compare(site, first, second)
+      if known.age is :older | :younger { known.chain } else { none }
+    }
+  }
 }

@@ -1,4 +1,4 @@
-import ./helpers { notebook_of, numbers }
+import ./helpers { notebook_of, numbers, observed }
 
 fn compared(lines: [Str], first: Layer, second: Layer) -> (Age, List<Int>) {
   book = notebook_of(lines)
@@ -32,4 +32,25 @@ test "layers stay unordered if they only share what's above or below them" {
 test "the shortest chain is given" {
   lines = ["a above b", "b above c", "c above d", "a cuts c"]
   expect compared(lines, "a", "d") == (:younger, [4, 3])
+}
+
+fn conflict(lines: [Str], proposed: Str) -> List<Int>? {
+  book = notebook_of(lines)
+  numbers(try find_conflict(book.site(), observed(proposed)))
+}
+
+test "an observation that closes a loop conflicts with the rest of the loop" {
+  lines = ["a above b", "c equals b", "c cuts d", "a above e"]
+  expect conflict(lines, each("d above a", "d cuts a", "d equals a", "a equals d")) == [1, 2, 3]
+  expect conflict(lines, each("b above c", "c above b")) == [2]
+}
+
+test "a layer can't lie above itself or cut itself" {
+  expect conflict([], each("a above a", "a cuts a")) == []
+}
+
+test "an observation that agrees, repeats or is new has no conflict" {
+  lines = ["a above b", "b equals c", "c equals d", "a above e"]
+  proposed = each("a above b", "a cuts d", "d equals b", "a equals a", "e equals b", "e above d")
+  expect conflict(lines, proposed) is none
 }

@@ -22,16 +22,15 @@ fn reply_to(body: [u8]) -> Reply {
 }
 
 fn make_change(change: Change) -> Reply {
-  :record(observation) = change
-  number = database.change(
-    rules.no_caller(),
-    (state, _) => state.notebook.add(observation),
-  ) catch e {
+  outcome = database.change(rules.no_caller(), (state, _) => state.apply(change)) catch e {
     Log.line("can't save a change: {e}")
     return Reply.error("not-confirmed", "the server couldn't be sure of saving that")
   }
 
-  :line("recorded #{number}")
+  match outcome {
+    :recorded(number) => :line("recorded #{number}")
+    :refused(conflict) => :listing("refused", conflict)
+  }
 }
 
 fn answer(site: Site, question: Question) -> Reply {

@@ -2,8 +2,11 @@
 import server/saved_state
 import server/store
 import ./notebook { Notebook }
+import ./observation { Evidence }
+import ./order
+import ./request { Change }
 
-pub type State { pub notebook: Notebook = Notebook.new() }
+pub type State { pub readonly notebook: Notebook = Notebook.new() }
 
 pub State is store.Tables
 
@@ -11,4 +14,15 @@ pub const database = saved_state.Database<State>.new()
 
 pub State is saved_state.Stored {
   fn rules(_before: State, _after: State, edit _tx: saved_state.Tx) {}
+}
+
+pub type Outcome = recorded(number: Int) | refused(conflict: List<Evidence>)
+
+pub fn State.apply(edit self, change: Change) -> Outcome {
+  match change {
+    :record(proposed) => {
+      if order.find_conflict(@notebook.site(), proposed) is some(chain) { return :refused(chain) }
+      :recorded(@notebook.add(proposed))
+    }
+  }
 }
