@@ -63,6 +63,36 @@ test "when three tablets close a loop at once, just one is refused" {
   })
 }
 
+test "a withdrawal removes just the conclusions that had no other support" {
+  with_server(() => {
+    record_all(["a above b", "b above d", "a above c", "c above d"])
+    expect send("w withdraw #1") == "w: withdrawn #1"
+    expect send("q compare a b") == "q: unknown 0"
+    expect send("q compare a d") == "q: younger 2\n#3 a above c\n#4 c above d"
+    expect send("q list a") == "q: observations 1\n#3 a above c"
+    expect send("r record b above a") == "r: recorded #6"
+  })
+}
+
+test "what two students saw stands until both withdraw it" {
+  with_server(() => {
+    record_all(["a equals b", "a equals b"])
+    expect send("w1 withdraw 1") == "w1: withdrawn #1"
+    expect send("w2 withdraw 1") == "w2: withdrawn #1"
+    expect send("q compare a b") == "q: same 1\n#2 a equals b"
+    expect send("w3 withdraw 2") == "w3: withdrawn #2"
+    expect send("q compare a b") == "q: unknown 0"
+  })
+}
+
+test "only an observation's number can be withdrawn" {
+  with_server(() => {
+    expect send("w1 withdraw 7") == "w1: missing #7"
+    expect send("w2 withdraw -1").starts_with("w2: error usage ")
+    expect send("w3 withdraw {"9".repeat(19)}").starts_with("w3: error usage ")
+  })
+}
+
 test "a layer's own observations are listed, once each" {
   with_server(() => {
     record_all(["1 above 2", "2 above 3", "3 above 21", "2 equals 2"])

@@ -1,8 +1,10 @@
-// The site's notebook, which holds the observations. No conclusion is ever stored.
+// The site's notebook, which holds the observations. No conclusion is ever stored, so none can
+// outlive the observations that it rests on.
 import server/store
 import ./observation { Evidence, Layer, Observation }
 
-data Entry { observation: Observation }
+// `withdrawn_at` is the revision that withdrew it.
+data Entry { observation: Observation, withdrawn_at: Int? = none }
 data EntryIndexes { layer: store.Index<Layer> }
 
 EntryIndexes is store.Indexes<Int, Entry> {
@@ -33,6 +35,17 @@ pub fn Notebook.add(edit self, observation: Observation) -> Int {
   @revision
 }
 
+// Returns false if no observation has that number. Withdrawing one again changes nothing.
+pub fn Notebook.withdraw(edit self, number: Int) -> Bool {
+  entry = @entries.get(number) else return false
+  if entry.withdrawn_at is none {
+    @revision += 1
+    @entries.put(number, Entry { ..entry, withdrawn_at: @revision })
+  }
+
+  true
+}
+
 // The site as the notebook describes it.
 pub type Site { notebook: read Notebook }
 
@@ -45,5 +58,7 @@ pub fn Site.evidence_about(self, layer: Layer) -> List<Evidence> {
 }
 
 fn evidence_in(rows: [(Int, Entry)]) -> List<Evidence> {
-  rows.map(((number, entry)) => Evidence { number, observation: entry.observation })
+  rows
+    .filter(((_, entry)) => entry.withdrawn_at is none)
+    .map(((number, entry)) => Evidence { number, observation: entry.observation })
 }

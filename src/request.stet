@@ -9,12 +9,12 @@ fn is_tag(text: Str) -> Bool {
     and text.bytes.all(c => c.is_letter() or c.is_digit() or c is '-' | '_' | '.')
 }
 
-pub type Change = | record(Observation)
+pub type Change = record(Observation) | withdraw(number: Int)
 pub type Question = compare(Layer, Layer) | list(Layer?)
 pub type Request = change(Change) | question(Question)
 
 pub table Mistake | code: Str         | advice: Str {
-  usage           | "usage"           | "expected record OBSERVATION, compare LAYER LAYER or list [LAYER]"
+  usage           | "usage"           | "record ..., withdraw N, compare A B or list [A]"
   observation     | "bad-observation" | "expected LAYER above|cuts|equals LAYER"
   layer           | "bad-layer"       | "a layer's name is 1 to 32 of a-z 0-9 - _ . /"
 }
@@ -31,6 +31,8 @@ pub fn parse(body: [u8]) -> Request fails Mistake {
   verb = words.first() else fail :usage
   match (verb.lower_ascii()[..], words[1..]) {
     ("record", rest) => :change(:record(parse_observation(rest)))
+    ("withdraw", [number]) =>
+      :change(:withdraw(number.trim_prefix("#").parse_digits(10) else fail :usage))
     ("compare", [first, second]) => :question(:compare(parse_layer(first), parse_layer(second)))
     ("list", []) => :question(:list(none))
     ("list", [layer]) => :question(:list(parse_layer(layer)))

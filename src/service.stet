@@ -30,6 +30,8 @@ fn make_change(change: Change) -> Reply {
   match outcome {
     :recorded(number) => :line("recorded #{number}")
     :refused(conflict) => :listing("refused", conflict)
+    :withdrawn(number) => :line("withdrawn #{number}")
+    :missing(number) => :line("missing #{number}")
   }
 }
 

@@ -16,13 +16,22 @@ pub State is saved_state.Stored {
   fn rules(_before: State, _after: State, edit _tx: saved_state.Tx) {}
 }
 
-pub type Outcome = recorded(number: Int) | refused(conflict: List<Evidence>)
+pub type Outcome =
+  | recorded(number: Int)
+  | refused(conflict: List<Evidence>)
+  | withdrawn(number: Int)
+  | missing(number: Int)
 
 pub fn State.apply(edit self, change: Change) -> Outcome {
   match change {
     :record(proposed) => {
       if order.find_conflict(@notebook.site(), proposed) is some(chain) { return :refused(chain) }
       :recorded(@notebook.add(proposed))
+    }
+    :withdraw(number) => if @notebook.withdraw(number) {
+      :withdrawn(number)
+    } else {
+      :missing(number)
     }
   }
 }
