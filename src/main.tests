@@ -29,26 +29,26 @@ test "observations are numbered, and survive a power cut" {
     start([])
     expect send("a3 record 102 equals 205") == "a3: recorded #3"
     expect send("q list")
-      == "q: observations 3\n#1 101 above 102\n#2 103 cuts 101\n#3 102 equals 205"
+      == "q: observations (3)\n#1 101 above 102\n#2 103 cuts 101\n#3 102 equals 205"
   })
 }
 
 test "a comparison comes with its chain of evidence" {
   with_server(() => {
     record_all(["101 above 102", "103 cuts 101", "102 equals 205"])
-    expect send("q compare 103 102") == "q: younger 2\n#2 103 cuts 101\n#1 101 above 102"
-    expect send("q compare 205 101") == "q: older 2\n#1 101 above 102\n#3 102 equals 205"
-    expect send("q compare 205 102") == "q: same 1\n#3 102 equals 205"
-    expect send("q compare 205 300") == "q: unknown 0"
+    expect send("q compare 103 102") == "q: younger (2)\n#2 103 cuts 101\n#1 101 above 102"
+    expect send("q compare 205 101") == "q: older (2)\n#1 101 above 102\n#3 102 equals 205"
+    expect send("q compare 205 102") == "q: same (1)\n#3 102 equals 205"
+    expect send("q compare 205 300") == "q: unknown (0)"
   })
 }
 
 test "a contradiction is refused with the chain that it contradicts" {
   with_server(() => {
     record_all(["101 above 102", "103 cuts 101"])
-    expect send("a record 102 above 103") == "a: refused 2\n#2 103 cuts 101\n#1 101 above 102"
-    expect send("b record 102 cuts 102") == "b: refused 0"
-    expect send("q list").starts_with("q: observations 2\n")
+    expect send("a record 102 above 103") == "a: refused (2)\n#2 103 cuts 101\n#1 101 above 102"
+    expect send("b record 102 cuts 102") == "b: refused (0)"
+    expect send("q list").starts_with("q: observations (2)\n")
   })
 }
 
@@ -59,7 +59,7 @@ test "when three tablets close a loop at once, just one is refused" {
     }))
 
     expect replies.count(reply => reply.contains(": recorded #")) == 2
-    expect replies.count(reply => reply.contains(": refused 2\n")) == 1
+    expect replies.count(reply => reply.contains(": refused (2)\n")) == 1
   })
 }
 
@@ -67,9 +67,9 @@ test "a withdrawal removes just the conclusions that had no other support" {
   with_server(() => {
     record_all(["a above b", "b above d", "a above c", "c above d"])
     expect send("w withdraw #1") == "w: withdrawn #1"
-    expect send("q compare a b") == "q: unknown 0"
-    expect send("q compare a d") == "q: younger 2\n#3 a above c\n#4 c above d"
-    expect send("q list a") == "q: observations 1\n#3 a above c"
+    expect send("q compare a b") == "q: unknown (0)"
+    expect send("q compare a d") == "q: younger (2)\n#3 a above c\n#4 c above d"
+    expect send("q list a") == "q: observations (1)\n#3 a above c"
     expect send("r record b above a") == "r: recorded #6"
   })
 }
@@ -79,9 +79,9 @@ test "what two students saw stands until both withdraw it" {
     record_all(["a equals b", "a equals b"])
     expect send("w1 withdraw 1") == "w1: withdrawn #1"
     expect send("w2 withdraw 1") == "w2: withdrawn #1"
-    expect send("q compare a b") == "q: same 1\n#2 a equals b"
+    expect send("q compare a b") == "q: same (1)\n#2 a equals b"
     expect send("w3 withdraw 2") == "w3: withdrawn #2"
-    expect send("q compare a b") == "q: unknown 0"
+    expect send("q compare a b") == "q: unknown (0)"
   })
 }
 
@@ -93,17 +93,37 @@ test "only an observation's number can be withdrawn" {
   })
 }
 
+test "a coin dates what seals it, until the coin or the chain is withdrawn" {
+  with_server(() => {
+    record_all(["1 above 2", "2 holds coin from Trèves from 330", "1 holds pot from -44"])
+    expect send("q date 1")
+      == "q: not-before 330 (2)\n#1 1 above 2\n#2 2 holds coin from Trèves from 330"
+    expect send("w1 withdraw {each(1, 2)}").starts_with("w1: withdrawn")
+    expect send("q date 1") == "q: not-before -44 (1)\n#3 1 holds pot from -44"
+    expect send("w2 withdraw 3") == "w2: withdrawn #3"
+    expect send("q date 1") == "q: unknown (0)"
+  })
+}
+
+test "dates alone don't order two layers" {
+  with_server(() => {
+    record_all(["a holds coin from 100", "b holds coin from 1900"])
+    expect send("q compare a b") == "q: unknown (0)"
+    expect send("r record a above b") == "r: recorded #3"
+  })
+}
+
 test "a layer's own observations are listed, once each" {
   with_server(() => {
     record_all(["1 above 2", "2 above 3", "3 above 21", "2 equals 2"])
-    expect send("q list 2") == "q: observations 3\n#1 1 above 2\n#2 2 above 3\n#4 2 equals 2"
+    expect send("q list 2") == "q: observations (3)\n#1 1 above 2\n#2 2 above 3\n#4 2 equals 2"
   })
 }
 
 test "capitals and extra spaces make no difference, except in the tag" {
   with_server(() => {
     expect send(" Ann-1\tRecord  T2/17A ABOVE Natural\r\n") == "Ann-1: recorded #1"
-    expect send("q list") == "q: observations 1\n#1 t2/17a above natural"
+    expect send("q list") == "q: observations (1)\n#1 t2/17a above natural"
   })
 }
 
@@ -116,7 +136,13 @@ test "a mistake is explained, and records nothing" {
     expect send("a record 101 above 102 103").starts_with("a: error bad-observation ")
     expect send("a record 101 above (102)").starts_with("a: error bad-layer ")
     expect send("a record 101 above {"x".repeat(33)}").starts_with("a: error bad-layer ")
-    expect send("q list") == "q: observations 0"
+    expect send("a record 101 holds coin from 44 BC").starts_with("a: error bad-observation ")
+    expect send("a record 101 holds coin from 44BC").starts_with("a: error bad-year ")
+    for description in ["", "\u{1b}[2J", "x".repeat(201)[..]] {
+      expect send("a record 101 holds {description} from 330").starts_with("a: error bad-find ")
+    }
+
+    expect send("q list") == "q: observations (0)"
   })
 }
 

@@ -14,6 +14,7 @@ EntryIndexes is store.Indexes<Int, Entry> {
         @layer.add(first)
         @layer.add(second)
       }
+      :find(layer, _, _) => @layer.add(layer)
     }
   }
 }

@@ -9,7 +9,17 @@ fn is_layer(text: Str) -> Bool {
 
 pub type Relation = above | cuts | equals
 
-pub type Observation = | relation(first: Layer, relation: Relation, second: Layer)
+// What a find is, in the student's words. It has to fit on one line of a reply.
+pub type Description = Text where is_description(it)
+
+fn is_description(text: Str) -> Bool {
+  1 <= text.size <= 200 and not text.char_list().any(c => c == '\n' or c.is_unsafe_to_print())
+}
+
+// A find's year is the earliest in which it could have been made, and is negative for BC.
+pub type Observation =
+  | relation(first: Layer, relation: Relation, second: Layer)
+  | find(layer: Layer, description: Description, year: Int)
 
 // An observation, with the number that it was recorded under.
 pub data Evidence { number: Int, observation: Observation }

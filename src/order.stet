@@ -28,5 +28,8 @@ pub fn find_conflict(site: Site, proposed: Observation) -> List<Evidence>? {
       known = compare(site, first, second)
       if known.age is :older | :younger { known.chain } else { none }
     }
+
+    // An old find can turn up in a young layer, so no date contradicts another.
+    :find(_, _, _) => none
   }
 }

@@ -12,12 +12,14 @@ pub fn Reply.datagram(self, tag: Tag) -> Text {
   match self {
     :line(text) => "{tag}: {text}\n"
     :listing(verdict, evidence) =>
-      "{tag}: {verdict} {evidence.size}\n{evidence.map(evidence_line).join("")}"
+      "{tag}: {verdict} ({evidence.size})\n{evidence.map(evidence_line).join("")}"
   }
 }
 
 fn evidence_line(evidence: Evidence) -> Text {
   match evidence.observation {
     :relation(first, relation, second) => "#{evidence.number} {first} {relation.name} {second}\n"
+    :find(layer, description, year) =>
+      "#{evidence.number} {layer} holds {description} from {year}\n"
   }
 }

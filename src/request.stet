@@ -1,5 +1,5 @@
 // Reads a tablet's datagram. README.md describes the protocol.
-import ./observation { Layer, Observation, Relation }
+import ./observation { Description, Layer, Observation, Relation }
 
 // The name that a tablet gives a request, and that the reply repeats.
 pub type Tag = Text where is_tag(it)
@@ -10,13 +10,15 @@ fn is_tag(text: Str) -> Bool {
 }
 
 pub type Change = record(Observation) | withdraw(number: Int)
-pub type Question = compare(Layer, Layer) | list(Layer?)
+pub type Question = compare(Layer, Layer) | date(Layer) | list(Layer?)
 pub type Request = change(Change) | question(Question)
 
 pub table Mistake | code: Str         | advice: Str {
-  usage           | "usage"           | "record ..., withdraw N, compare A B or list [A]"
-  observation     | "bad-observation" | "expected LAYER above|cuts|equals LAYER"
+  usage           | "usage"           | "record ..., withdraw N, compare A B, date A or list [A]"
+  observation     | "bad-observation" | "A above|cuts|equals B, or A holds FIND from YEAR"
   layer           | "bad-layer"       | "a layer's name is 1 to 32 of a-z 0-9 - _ . /"
+  find            | "bad-find"        | "a find is 1 to 200 bytes of printable text"
+  year            | "bad-year"        | "a year is a whole number, and negative for BC"
 }
 
 // Splits a datagram into its tag and the rest. Returns none if it doesn't begin with a tag.
@@ -34,6 +36,7 @@ pub fn parse(body: [u8]) -> Request fails Mistake {
     ("withdraw", [number]) =>
       :change(:withdraw(number.trim_prefix("#").parse_digits(10) else fail :usage))
     ("compare", [first, second]) => :question(:compare(parse_layer(first), parse_layer(second)))
+    ("date", [layer]) => :question(:date(parse_layer(layer)))
     ("list", []) => :question(:list(none))
     ("list", [layer]) => :question(:list(parse_layer(layer)))
     else => fail :usage
@@ -41,9 +44,20 @@ pub fn parse(body: [u8]) -> Request fails Mistake {
 }
 
 fn parse_observation(words: [Str]) -> Observation fails Mistake {
-  [first, verb, second] = words else fail :observation
+  [layer, verb, _, ..] = words else fail :observation
+  if verb.equals_no_case_ascii("holds") { return parse_find(parse_layer(layer), words[2..]) }
+
   relation = Relation.from_name(verb.lower_ascii()) else fail :observation
-  :relation(parse_layer(first), relation, parse_layer(second))
+  [other] = words[2..] else fail :observation
+  :relation(parse_layer(layer), relation, parse_layer(other))
+}
+
+// The year comes last, so that in "44 BC" the era can't be taken for part of the description.
+fn parse_find(layer: Layer, words: [Str]) -> Observation fails Mistake {
+  [keyword, year] = words.last_items(2) else fail :observation
+  if not keyword.equals_no_case_ascii("from") { fail :observation }
+  description = Description.of(words[..words.size - 2].join(" ")) else fail :find
+  :find(layer, description, year.to_int() else fail :year)
 }
 
 fn parse_layer(word: Str) -> Layer fails Mistake { Layer.of(word.lower_ascii()) else fail :layer }

@@ -1,6 +1,7 @@
 // Carries out one request. A change is confirmed only once it's on disk, and a question sees only
 // what's on disk.
 import server/rules
+import ./dating
 import ./notebook { Site }
 import ./order
 import ./reply { Reply }
@@ -40,6 +41,10 @@ fn answer(site: Site, question: Question) -> Reply {
     :compare(first, second) => {
       comparison = order.compare(site, first, second)
       :listing(comparison.age.name, comparison.chain)
+    }
+    :date(layer) => {
+      date = dating.earliest_date(site, layer) else return :listing("unknown", [])
+      :listing("not-before {date.year}", date.chain + [date.find])
     }
     :list(none) => :listing("observations", site.all_evidence())
     :list(some(layer)) => :listing("observations", site.evidence_about(layer))
