@@ -21,6 +21,19 @@ fn record_all(observations: List<Text>) {
   }
 }
 
+// Asks for the pages that follow `first_page`, and returns the lines of evidence on all of them.
+fn read_on(first_page: Str, question: Str) -> List<Text> {
+  var page: Text = first_page, evidence = List<Text>()
+  loop {
+    for line in page.lines() {
+      if line.starts_with("#") { evidence.push(line) }
+    }
+
+    heading: Text = page.lines().last()?.strip_prefix("more ") else return evidence
+    page = send("{heading} {question}")
+  }
+}
+
 test "observations are numbered, and survive a power cut" {
   with_server(() => {
     expect send("a1 record 101 above 102") == "a1: recorded #1"
@@ -117,6 +130,32 @@ test "a layer's own observations are listed, once each" {
   with_server(() => {
     record_all(["1 above 2", "2 above 3", "3 above 21", "2 equals 2"])
     expect send("q list 2") == "q: observations (3)\n#1 1 above 2\n#2 2 above 3\n#4 2 equals 2"
+  })
+}
+
+test "a long chain's pages fit together, though it's broken between them" {
+  with_server(() => {
+    record_all(List.filled_by(150, i => "{i} above {i + 1}"))
+    asked = each("compare 0 150", "record 150 above 0", "list")
+    first_page = send("q {asked}")
+    expect first_page.contains("(150)\n") and first_page.contains("\nmore q@150.")
+
+    expect send("w withdraw 120") == "w: withdrawn #120"
+    expect send("r record 1 above 100") == "r: recorded #152"
+    expect read_on(first_page, asked) == List.filled_by(150, i => "#{i + 1} {i} above {i + 1}")
+    expect send("later compare 0 150") == "later: unknown (0)"
+  })
+}
+
+test "a page that doesn't exist is an error, and asking for one changes nothing" {
+  with_server(() => {
+    record_all(["a above b"])
+    for asked in ["q@2.0 list", "q@1.2 list", "q@1.0 withdraw 1", "q@1.0 record b above c"] {
+      expect send(asked).contains(": error bad-page ")
+    }
+
+    expect send("q@1 list") == ""
+    expect send("q list") == "q: observations (1)\n#1 a above b"
   })
 }
 

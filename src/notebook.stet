@@ -47,19 +47,27 @@ pub fn Notebook.withdraw(edit self, number: Int) -> Bool {
   true
 }
 
-// The site as the notebook describes it.
-pub type Site { notebook: read Notebook }
+// The site as the notebook described it at one revision. Later changes don't alter it.
+pub type Site { notebook: read Notebook, pub readonly revision: Int }
 
-pub fn Notebook.site(self) -> Site { Site { notebook: self } }
+pub fn Notebook.site(self) -> Site { @site_at(@revision) }
 
-pub fn Site.all_evidence(self) -> List<Evidence> { evidence_in(@notebook.entries.all().to_list()) }
+pub fn Notebook.site_at(self, revision: Int) -> Site { Site { notebook: self, revision } }
+
+pub fn Site.all_evidence(self) -> List<Evidence> { @standing(@notebook.entries.all().to_list()) }
 
 pub fn Site.evidence_about(self, layer: Layer) -> List<Evidence> {
-  evidence_in(@notebook.entries.all_with_key(it => it.layer, layer).to_list())
+  @standing(@notebook.entries.all_with_key(it => it.layer, layer).to_list())
 }
 
-fn evidence_in(rows: [(Int, Entry)]) -> List<Evidence> {
-  rows
-    .filter(((_, entry)) => entry.withdrawn_at is none)
-    .map(((number, entry)) => Evidence { number, observation: entry.observation })
+fn Site.standing(self, rows: [(Int, Entry)]) -> List<Evidence> {
+  var found = List<Evidence>()
+  for (number, entry) in rows {
+    was_withdrawn = entry.withdrawn_at is some(at) and at <= @revision
+    if number <= @revision and not was_withdrawn {
+      found.push(Evidence { number, observation: entry.observation })
+    }
+  }
+
+  found
 }

@@ -1,20 +1,42 @@
-// Writes the server's replies.
+// Writes the server's replies, a datagram at a time.
 import ./observation { Evidence }
-import ./request { Tag }
+import ./request { Heading, Mistake, Page }
 
-pub type Reply = line(Text) | listing(verdict: Text, evidence: List<Evidence>)
+// This fits one packet on nearly any link. A larger datagram is lost if any of its fragments is.
+const max_reply_size = 1200
+
+pub type Reply = line(Text) | listing(verdict: Text, evidence: List<Evidence>, revision: Int)
 
 pub fn Reply.error(code: Str, advice: Str) -> Reply { :line("error {code} {advice}") }
 
+pub fn Reply.explaining(mistake: Mistake) -> Reply { Reply.error(mistake.code, mistake.advice) }
+
 // The colon keeps a reply from being read as a request, so two servers can't answer each other
 // forever.
-pub fn Reply.datagram(self, tag: Tag) -> Text {
+pub fn Reply.datagram(self, heading: Heading) -> Text {
   match self {
-    :line(text) => "{tag}: {text}\n"
-    :listing(verdict, evidence) =>
-      "{tag}: {verdict} ({evidence.size})\n{evidence.map(evidence_line).join("")}"
+    :line(text) => "{heading}: {text}\n"
+    :listing(verdict, evidence, revision) => {
+      skip = heading.page?.skip else 0
+      if skip > evidence.size { return Reply.explaining(:page).datagram(heading) }
+
+      var text = "{heading}: {verdict} ({evidence.size})\n"
+      room = max_reply_size - more_line(heading, Page { revision, skip: evidence.size }).size
+      for at in skip..evidence.size {
+        line = evidence_line(evidence[at])
+        if text.size + line.size > room {
+          return text + more_line(heading, Page { revision, skip: at })
+        }
+
+        text.add(line)
+      }
+
+      text
+    }
   }
 }
+
+fn more_line(heading: Heading, next: Page) -> Text { "more {Heading { ..heading, page: next }}\n" }
 
 fn evidence_line(evidence: Evidence) -> Text {
   match evidence.observation {

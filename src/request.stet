@@ -9,6 +9,20 @@ fn is_tag(text: Str) -> Bool {
     and text.bytes.all(c => c.is_letter() or c.is_digit() or c is '-' | '_' | '.')
 }
 
+// Where a long reply goes on. With the revision, all of its pages come from one state of the
+// notebook, though the server remembers nothing between them.
+pub data Page { revision: Int, skip: Size }
+
+// A request's first word, which is TAG or TAG@REVISION.SKIP.
+pub data Heading { tag: Tag, page: Page? = none }
+
+pub Heading is Shown {
+  fn text(self) -> Text {
+    page = @page else return @tag
+    "{@tag}@{page.revision}.{page.skip}"
+  }
+}
+
 pub type Change = record(Observation) | withdraw(number: Int)
 pub type Question = compare(Layer, Layer) | date(Layer) | list(Layer?)
 pub type Request = change(Change) | question(Question)
@@ -19,13 +33,26 @@ pub table Mistake | code: Str         | advice: Str {
   layer           | "bad-layer"       | "a layer's name is 1 to 32 of a-z 0-9 - _ . /"
   find            | "bad-find"        | "a find is 1 to 200 bytes of printable text"
   year            | "bad-year"        | "a year is a whole number, and negative for BC"
+  page            | "bad-page"        | "that request has no such page"
 }
 
-// Splits a datagram into its tag and the rest. Returns none if it doesn't begin with a tag.
-pub fn split_tag(datagram: [u8]) -> (Tag, [u8])? {
+// Splits a datagram into its heading and the rest. Returns none if it doesn't begin with a heading.
+pub fn split_heading(datagram: [u8]) -> (Heading, [u8])? {
   text = datagram.trim()
   word = try text.words().first()
-  (try Tag.of(try word.utf8()), text[word.size..])
+  (try parse_heading(try word.utf8()), text[word.size..])
+}
+
+fn parse_heading(word: Str) -> Heading? {
+  (name, place) = word.cut('@')
+  tag = try Tag.of(name)
+  (revision, skip) = (place else return Heading { tag }).cut('.')
+  page = Page {
+    revision: try revision.parse_digits(10),
+    skip: try Size.of(try (try skip).parse_digits(10)),
+  }
+
+  Heading { tag, page }
 }
 
 pub fn parse(body: [u8]) -> Request fails Mistake {

@@ -5,20 +5,39 @@ import ./dating
 import ./notebook { Site }
 import ./order
 import ./reply { Reply }
-import ./request { Change, Question }
+import ./request { Change, Heading, Page, Question, Request }
 import ./state { database }
 
 // Returns the datagram to send back, if any.
 pub fn respond(datagram: [u8]) -> Text? {
-  (tag, body) = try request.split_tag(datagram)
-  reply_to(body).datagram(tag)
+  (heading, body) = try request.split_heading(datagram)
+  reply_to(heading, body).datagram(heading)
 }
 
-fn reply_to(body: [u8]) -> Reply {
-  parsed = request.parse(body) catch mistake { return Reply.error(mistake.code, mistake.advice) }
+fn reply_to(heading: Heading, body: [u8]) -> Reply {
+  parsed = request.parse(body) catch mistake { return Reply.explaining(mistake) }
+  if heading.page is some(page) {
+    return answer_again(parsed, page.revision) else Reply.explaining(:page)
+  }
+
   match parsed {
     :change(change) => make_change(change)
     :question(question) => answer(database.state().notebook.site(), question)
+  }
+}
+
+// Returns the listing that the request got at an earlier revision, if it got one. It never makes a
+// change, even one that would be accepted by now.
+fn answer_again(asked: Request, revision: Int) -> Reply? {
+  saved = database.state()
+  if revision > saved.notebook.revision { return none }
+
+  site = saved.notebook.site_at(revision)
+  match asked {
+    :question(question) => answer(site, question)
+    :change(:record(proposed)) =>
+      :listing("refused", try order.find_conflict(site, proposed), revision)
+    :change(:withdraw(_)) => none
   }
 }
 
@@ -30,7 +49,8 @@ fn make_change(change: Change) -> Reply {
 
   match outcome {
     :recorded(number) => :line("recorded #{number}")
-    :refused(conflict) => :listing("refused", conflict)
+    :refused(revision) =>
+      answer_again(:change(change), revision) else panic("an earlier revision never changes")
     :withdrawn(number) => :line("withdrawn #{number}")
     :missing(number) => :line("missing #{number}")
   }
@@ -40,13 +60,13 @@ fn answer(site: Site, question: Question) -> Reply {
   match question {
     :compare(first, second) => {
       comparison = order.compare(site, first, second)
-      :listing(comparison.age.name, comparison.chain)
+      :listing(comparison.age.name, comparison.chain, site.revision)
     }
     :date(layer) => {
-      date = dating.earliest_date(site, layer) else return :listing("unknown", [])
-      :listing("not-before {date.year}", date.chain + [date.find])
+      date = dating.earliest_date(site, layer) else return :listing("unknown", [], site.revision)
+      :listing("not-before {date.year}", date.chain + [date.find], site.revision)
     }
-    :list(none) => :listing("observations", site.all_evidence())
-    :list(some(layer)) => :listing("observations", site.evidence_about(layer))
+    :list(none) => :listing("observations", site.all_evidence(), site.revision)
+    :list(some(layer)) => :listing("observations", site.evidence_about(layer), site.revision)
   }
 }

@@ -2,7 +2,6 @@
 import server/saved_state
 import server/store
 import ./notebook { Notebook }
-import ./observation { Evidence }
 import ./order
 import ./request { Change }
 
@@ -18,14 +17,17 @@ pub State is saved_state.Stored {
 
 pub type Outcome =
   | recorded(number: Int)
-  | refused(conflict: List<Evidence>)
+  | refused(revision: Int)
   | withdrawn(number: Int)
   | missing(number: Int)
 
 pub fn State.apply(edit self, change: Change) -> Outcome {
   match change {
     :record(proposed) => {
-      if order.find_conflict(@notebook.site(), proposed) is some(chain) { return :refused(chain) }
+      if order.find_conflict(@notebook.site(), proposed) is not none {
+        return :refused(@notebook.revision)
+      }
+
       :recorded(@notebook.add(proposed))
     }
     :withdraw(number) => if @notebook.withdraw(number) {
