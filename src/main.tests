@@ -1,6 +1,8 @@
 // These tests run the real main on a simulated network, disk and clock.
 import tasks
-import server/scenarios { checkpoint, power_loss, send_sigterm, start, udp_connect_to, write_bytes }
+import server/scenarios {
+  checkpoint, power_loss, send_sigterm, set_disk_fault, start, wait, udp_connect_to, write_bytes,
+}
 
 with scenarios
 
@@ -156,6 +158,90 @@ test "a page that doesn't exist is an error, and asking for one changes nothing"
 
     expect send("q@1 list") == ""
     expect send("q list") == "q: observations (1)\n#1 a above b"
+  })
+}
+
+test "a repeat gets the first reply, even after a power cut" {
+  with_server(() => {
+    expect send("a1 record a above b") == "a1: recorded #1"
+    power_loss()
+    start([])
+    expect send("a1 record A above B", tablet: "new-port") == "a1: recorded #1"
+    expect send("q list") == "q: observations (1)\n#1 a above b"
+  })
+}
+
+test "late copies don't revive a withdrawn observation, or slip in a refused one" {
+  with_server(() => {
+    exchanges = [
+      ("a1 withdraw 3", "a1: missing #3"),
+      ("a2 record a above b", "a2: recorded #1"),
+      ("a3 record b above a", "a3: refused (1)\n#1 a above b"),
+      ("a4 withdraw 1", "a4: withdrawn #1"),
+      ("a5 record c above d", "a5: recorded #3"),
+    ]
+    for (asked, reply) in exchanges { expect send(asked) == reply }
+    for (asked, reply) in reverse exchanges { expect send(asked) == reply }
+
+    expect send("q list") == "q: observations (1)\n#3 c above d"
+  })
+}
+
+test "a tag can't be used for a different change" {
+  with_server(() => {
+    expect send("a1 record a above b") == "a1: recorded #1"
+    expect send("a1 {each("record a above c", "withdraw 1")}").starts_with("a1: error tag-reused ")
+    expect send("a1 list") == "a1: observations (1)\n#1 a above b"
+  })
+}
+
+test "a change that can't be saved isn't confirmed or shown, and can be sent again" {
+  with_server(() => {
+    set_disk_fault(:full)
+    expect send("a1 record a above b").starts_with("a1: error not-confirmed ")
+    expect send("q compare a b") == "q: unknown (0)"
+
+    set_disk_fault(:ok)
+    expect send("a1 record a above b") == "a1: recorded #1"
+  })
+}
+
+test "a repeat isn't confirmed while the first copy is still being saved" {
+  with_server(() => {
+    set_disk_fault(:slow(2s))
+    udp_connect_to("tablet", 8090)
+    for _ in 0..3 {
+      expect write_bytes("tablet", "a1 record a above b", 300ms).bytes().is_empty()
+    }
+
+    wait(10s)
+    for _ in 0..3 {
+      expect write_bytes("tablet", [], 1s).bytes() == "a1: recorded #1\n"
+    }
+  })
+}
+
+test "whatever fails, a confirmed observation is kept, and its copies count once" {
+  with_server(() => {
+    replies =
+      simulate(() => tasks.map_index(2, i => send("a1 record a above b", tablet: "copy-{i}")))
+    power_loss()
+    start([])
+
+    just_one = "q: observations (1)\n#1 a above b"
+    if replies.has("a1: recorded #1") { expect send("q list") == just_one }
+    expect send("a1 record a above b") == "a1: recorded #1"
+    expect send("q list") == just_one
+  })
+}
+
+test "whatever fails, a confirmed withdrawal is kept" {
+  with_server(() => {
+    record_all(["a above b"])
+    reply = simulate(() => send("w withdraw 1", tablet: "other"))
+    power_loss()
+    start([])
+    if reply == "w: withdrawn #1" { expect send("q compare a b") == "q: unknown (0)" }
   })
 }
 

@@ -34,6 +34,7 @@ pub table Mistake | code: Str         | advice: Str {
   find            | "bad-find"        | "a find is 1 to 200 bytes of printable text"
   year            | "bad-year"        | "a year is a whole number, and negative for BC"
   page            | "bad-page"        | "that request has no such page"
+  tag_reused      | "tag-reused"      | "a different change has used that tag"
 }
 
 // Splits a datagram into its heading and the rest. Returns none if it doesn't begin with a heading.

@@ -1,11 +1,12 @@
 // Carries out one request. A change is confirmed only once it's on disk, and a question sees only
 // what's on disk.
+import error
 import server/rules
 import ./dating
 import ./notebook { Site }
 import ./order
 import ./reply { Reply }
-import ./request { Change, Heading, Page, Question, Request }
+import ./request { Change, Heading, Mistake, Question, Request, Tag }
 import ./state { database }
 
 // Returns the datagram to send back, if any.
@@ -21,7 +22,7 @@ fn reply_to(heading: Heading, body: [u8]) -> Reply {
   }
 
   match parsed {
-    :change(change) => make_change(change)
+    :change(change) => make_change(heading.tag, change)
     :question(question) => answer(database.state().notebook.site(), question)
   }
 }
@@ -41,10 +42,15 @@ fn answer_again(asked: Request, revision: Int) -> Reply? {
   }
 }
 
-fn make_change(change: Change) -> Reply {
-  outcome = database.change(rules.no_caller(), (state, _) => state.apply(change)) catch e {
-    Log.line("can't save a change: {e}")
-    return Reply.error("not-confirmed", "the server couldn't be sure of saving that")
+fn make_change(tag: Tag, change: Change) -> Reply {
+  outcome = database.change(rules.no_caller(), (state, _) => state.submit(tag, change)) catch e {
+    match e {
+      Mistake(mistake) => return Reply.explaining(mistake)
+      error.Error(failure) => {
+        Log.line("can't save a change: {failure}")
+        return Reply.error("not-confirmed", "it may not be saved, so send it again with this tag")
+      }
+    }
   }
 
   match outcome {

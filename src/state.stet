@@ -3,9 +3,23 @@ import server/saved_state
 import server/store
 import ./notebook { Notebook }
 import ./order
-import ./request { Change }
+import ./request { Change, Mistake, Tag }
 
-pub type State { pub readonly notebook: Notebook = Notebook.new() }
+// A refusal's chain may be long, so it's worked out again from its revision and not saved.
+pub type Outcome =
+  | recorded(number: Int)
+  | refused(revision: Int)
+  | withdrawn(number: Int)
+  | missing(number: Int)
+
+// A change that was turned down has a receipt too. Otherwise a late copy of it could succeed,
+// after the student had been told that it didn't.
+data Receipt { change: Change, outcome: Outcome }
+
+pub type State {
+  pub readonly notebook: Notebook = Notebook.new(),
+  receipts: store.Table<Tag, Receipt> = store.Table(),
+}
 
 pub State is store.Tables
 
@@ -15,13 +29,19 @@ pub State is saved_state.Stored {
   fn rules(_before: State, _after: State, edit _tx: saved_state.Tx) {}
 }
 
-pub type Outcome =
-  | recorded(number: Int)
-  | refused(revision: Int)
-  | withdrawn(number: Int)
-  | missing(number: Int)
+// Carries out a change the first time that its tag is seen. A repeat only gets the first outcome.
+pub fn State.submit(edit self, tag: Tag, change: Change) -> Outcome fails Mistake {
+  if @receipts.get(tag) is some(receipt) {
+    if receipt.change != change { fail :tag_reused }
+    return receipt.outcome
+  }
 
-pub fn State.apply(edit self, change: Change) -> Outcome {
+  outcome = @apply(change)
+  @receipts.insert(tag, Receipt { change, outcome })
+  outcome
+}
+
+fn State.apply(edit self, change: Change) -> Outcome {
   match change {
     :record(proposed) => {
       if order.find_conflict(@notebook.site(), proposed) is not none {
