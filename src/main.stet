@@ -1,4 +1,4 @@
-// layers --listen HOST:PORT [--data DIR]
+// layers --listen HOST:PORT [--data DIR] [--max-changes N] [--rate N]
 //
 // A UDP server that keeps the order of an excavation's layers. README.md describes the protocol.
 import cli
@@ -6,6 +6,7 @@ import net
 import serving
 import system
 import tasks
+import server/rate
 import server/saved_state
 import ./service
 import ./state { database }
@@ -16,9 +17,13 @@ const max_request_size = 4096
 // Further datagrams wait in the socket's buffer.
 const max_open_requests = 64
 
+type PerSecond = Int where 1 <= it <= 1_000_000
+
 data Options is cli.Cli {
-  listen: net.Address,  // where the tablets send their datagrams
-  data: cli.File?,      // the folder that holds the observations (data by default)
+  listen: net.Address,          // where the tablets send their datagrams
+  data: cli.File?,              // the folder that holds the observations (data by default)
+  max_changes: Size = 100_000,  // how many changes to keep, counting refused ones
+  rate: PerSecond = 100,        // how many datagrams a second to take from one address
 }
 
 data Datagram { sender: net.Peer, bytes: List<u8> }
@@ -32,8 +37,20 @@ fn receive(socket: net.Socket) -> tasks.Next<Datagram> {
   }
 }
 
-fn handle(socket: net.Socket, datagram: Datagram) {
-  reply = service.respond(datagram.bytes) else return
+// This holds off a runaway tablet. It also bounds what's sent to an address that someone has
+// forged, so a datagram that's over the limit gets no reply.
+fn is_within_rate(sender: net.Peer, per_second: PerSecond) -> Bool {
+  endpoint = sender.endpoint() else panic("a UDP sender has an address")
+  rate.spend(
+    rate.Rate { name: "datagrams", n: per_second, burst: per_second },
+    "{endpoint.address}",
+    1,
+  )
+}
+
+fn handle(socket: net.Socket, datagram: Datagram, options: Options) {
+  if not is_within_rate(datagram.sender, options.rate) { return }
+  reply = service.respond(datagram.bytes, options.max_changes) else return
 
   // A reply that can't be sent is like one that the radio loses, and the tablet will ask again.
   _ = Udp.reply(socket, datagram.sender, reply)
@@ -50,7 +67,7 @@ fn serve(options: Options) -> Bool {
         max_tasks: max_open_requests,
         limits: tasks.request_limits,
         () => receive(socket),
-        datagram => handle(socket, datagram),
+        datagram => handle(socket, datagram, options),
       )
       tasks.is_canceled()
     },

@@ -6,8 +6,10 @@ import server/scenarios {
 
 with scenarios
 
-fn with_server(scenario: fn()) {
-  scenarios.run(main, settings: ["--listen", "127.0.0.1:8090"], scenario)
+fn with_server(scenario: fn()) { with_flags([], scenario) }
+
+fn with_flags(flags: List<Str>, scenario: fn()) {
+  scenarios.run(main, settings: flags + ["--listen", "127.0.0.1:8090"], scenario)
 }
 
 // Sends one datagram, and returns the reply without its last newline. It's empty if none came.
@@ -242,6 +244,25 @@ test "whatever fails, a confirmed withdrawal is kept" {
     power_loss()
     start([])
     if reply == "w: withdrawn #1" { expect send("q compare a b") == "q: unknown (0)" }
+  })
+}
+
+test "a full server still answers questions and repeats, and takes withdrawals" {
+  with_flags(["--max-changes", "2"], () => {
+    record_all(["a above b", "b above c"])
+    expect send("r record c above d").starts_with("r: error full ")
+    expect send("w1 withdraw 9").starts_with("w1: error full ")
+    expect send("setup-0 record a above b") == "setup-0: recorded #1"
+    expect send("w2 withdraw 1") == "w2: withdrawn #1"
+    expect send("q list") == "q: observations (1)\n#2 b above c"
+  })
+}
+
+test "an address that sends too fast is ignored until it slows down" {
+  with_flags(["--rate", "2"], () => {
+    replies = tasks.map_index(5, i => send("r{i} record a above b", tablet: "port-{i}"))
+    expect replies.count(reply => reply.is_empty()) == 3
+    expect send("q list").starts_with("q: observations (2)\n")
   })
 }
 

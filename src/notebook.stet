@@ -36,6 +36,10 @@ pub fn Notebook.add(edit self, observation: Observation) -> Int {
   @revision
 }
 
+pub fn Notebook.can_withdraw(self, number: Int) -> Bool {
+  @entries.get(number) is some(entry) and entry.withdrawn_at is none
+}
+
 // Returns false if no observation has that number. Withdrawing one again changes nothing.
 pub fn Notebook.withdraw(edit self, number: Int) -> Bool {
   entry = @entries.get(number) else return false

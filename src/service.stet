@@ -7,22 +7,22 @@ import ./notebook { Site }
 import ./order
 import ./reply { Reply }
 import ./request { Change, Heading, Mistake, Question, Request, Tag }
-import ./state { database }
+import ./state { database, Full }
 
 // Returns the datagram to send back, if any.
-pub fn respond(datagram: [u8]) -> Text? {
+pub fn respond(datagram: [u8], max_changes: Size) -> Text? {
   (heading, body) = try request.split_heading(datagram)
-  reply_to(heading, body).datagram(heading)
+  reply_to(heading, body, max_changes).datagram(heading)
 }
 
-fn reply_to(heading: Heading, body: [u8]) -> Reply {
+fn reply_to(heading: Heading, body: [u8], max_changes: Size) -> Reply {
   parsed = request.parse(body) catch mistake { return Reply.explaining(mistake) }
   if heading.page is some(page) {
     return answer_again(parsed, page.revision) else Reply.explaining(:page)
   }
 
   match parsed {
-    :change(change) => make_change(heading.tag, change)
+    :change(change) => make_change(heading.tag, change, max_changes)
     :question(question) => answer(database.state().notebook.site(), question)
   }
 }
@@ -42,10 +42,14 @@ fn answer_again(asked: Request, revision: Int) -> Reply? {
   }
 }
 
-fn make_change(tag: Tag, change: Change) -> Reply {
-  outcome = database.change(rules.no_caller(), (state, _) => state.submit(tag, change)) catch e {
+fn make_change(tag: Tag, change: Change, max_changes: Size) -> Reply {
+  outcome = database.change(
+    rules.no_caller(),
+    (state, _) => state.submit(tag, change, max_changes),
+  ) catch e {
     match e {
       Mistake(mistake) => return Reply.explaining(mistake)
+      Full(_) => return Reply.error("full", "the server needs a larger --max-changes")
       error.Error(failure) => {
         Log.line("can't save a change: {failure}")
         return Reply.error("not-confirmed", "it may not be saved, so send it again with this tag")

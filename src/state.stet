@@ -29,12 +29,19 @@ pub State is saved_state.Stored {
   fn rules(_before: State, _after: State, edit _tx: saved_state.Tx) {}
 }
 
+pub data Full {}
+
 // Carries out a change the first time that its tag is seen. A repeat only gets the first outcome.
-pub fn State.submit(edit self, tag: Tag, change: Change) -> Outcome fails Mistake {
+pub fn State.submit(edit self, tag: Tag, change: Change, max_changes: Size) -> Outcome
+    fails Mistake | Full {
   if @receipts.get(tag) is some(receipt) {
     if receipt.change != change { fail :tag_reused }
     return receipt.outcome
   }
+
+  // A wrong observation can always be withdrawn, which at most doubles the receipts.
+  is_correction = change is :withdraw(number) and @notebook.can_withdraw(number)
+  if @receipts.size() >= max_changes and not is_correction { fail Full {} }
 
   outcome = @apply(change)
   @receipts.insert(tag, Receipt { change, outcome })
