@@ -7,10 +7,6 @@ const max_reply_size = 1200
 
 pub type Reply = line(Text) | listing(verdict: Text, evidence: List<Evidence>, revision: Int)
 
-pub fn Reply.error(code: Str, advice: Str) -> Reply { :line("error {code} {advice}") }
-
-pub fn Reply.explaining(mistake: Mistake) -> Reply { Reply.error(mistake.code, mistake.advice) }
-
 // The colon keeps a reply from being read as a request, so two servers can't answer each other
 // forever.
 pub fn Reply.datagram(self, heading: Heading) -> Text {
@@ -18,7 +14,7 @@ pub fn Reply.datagram(self, heading: Heading) -> Text {
     :line(text) => "{heading}: {text}\n"
     :listing(verdict, evidence, revision) => {
       skip = heading.page?.skip else 0
-      if skip > evidence.size { return Reply.explaining(:page).datagram(heading) }
+      if skip > evidence.size { return "{heading}: {Mistake.page}\n" }
 
       var text = "{heading}: {verdict} ({evidence.size})\n"
       room = max_reply_size - more_line(heading, Page { revision, skip: evidence.size }).size

@@ -37,6 +37,10 @@ pub table Mistake | code: Str         | advice: Str {
   tag_reused      | "tag-reused"      | "a different change has used that tag"
 }
 
+pub Mistake is Shown {
+  fn text(self) -> Text { "error {@code} {@advice}" }
+}
+
 // Splits a datagram into its heading and the rest. Returns none if it doesn't begin with a heading.
 pub fn split_heading(datagram: [u8]) -> (Heading, [u8])? {
   text = datagram.trim()

@@ -16,9 +16,9 @@ pub fn respond(datagram: [u8], max_changes: Size) -> Text? {
 }
 
 fn reply_to(heading: Heading, body: [u8], max_changes: Size) -> Reply {
-  parsed = request.parse(body) catch mistake { return Reply.explaining(mistake) }
+  parsed = request.parse(body) catch mistake { return :line("{mistake}") }
   if heading.page is some(page) {
-    return answer_again(parsed, page.revision) else Reply.explaining(:page)
+    return answer_again(parsed, page.revision) else :line("{Mistake.page}")
   }
 
   match parsed {
@@ -48,11 +48,11 @@ fn make_change(tag: Tag, change: Change, max_changes: Size) -> Reply {
     (state, _) => state.submit(tag, change, max_changes),
   ) catch e {
     match e {
-      Mistake(mistake) => return Reply.explaining(mistake)
-      Full(_) => return Reply.error("full", "the server needs a larger --max-changes")
+      Mistake(mistake) => return :line("{mistake}")
+      Full(_) => return :line("error full the server needs a larger --max-changes")
       error.Error(failure) => {
         Log.line("can't save a change: {failure}")
-        return Reply.error("not-confirmed", "it may not be saved, so send it again with this tag")
+        return :line("error not-confirmed it may not be saved, so send it again with this tag")
       }
     }
   }
