@@ -58,13 +58,41 @@ pub fn Notebook.site(self) -> Site { @site_at(@revision) }
 
 pub fn Notebook.site_at(self, revision: Int) -> Site { Site { notebook: self, revision } }
 
+// The observation had been recorded under that number by this revision, and not yet withdrawn.
+pub spec fn Site.stands(self, evidence: Evidence) -> Bool {
+  entry = @notebook.entries.row(evidence.number) else return false
+  entry.observation == evidence.observation and is_current(evidence.number, entry, @revision)
+}
+
+spec fn is_current(number: Int, entry: Entry, revision: Int) -> Bool {
+  number <= revision and if entry.withdrawn_at is some(at) { revision < at }
+}
+
 pub fn Site.all_evidence(self) -> List<Evidence> { @standing(@notebook.entries.all().to_list()) }
 
 pub fn Site.evidence_about(self, layer: Layer) -> List<Evidence> {
+  claim every evidence in result { @stands(evidence) and evidence.observation.mentions(layer) }
+  claim every evidence: Evidence {
+    if @stands(evidence) and evidence.observation.mentions(layer) { result.has(evidence) }
+  }
+
   @standing(@notebook.entries.all_with_key(it => it.layer, layer).to_list())
 }
 
 fn Site.standing(self, rows: [(Int, Entry)]) -> List<Evidence> {
+  claim every evidence in result {
+    any (number, entry) in rows {
+      is_current(number, entry, @revision)
+        and evidence == Evidence { number, observation: entry.observation }
+    }
+  }
+
+  claim every (number, entry) in rows {
+    if is_current(number, entry, @revision) {
+      result.has(Evidence { number, observation: entry.observation })
+    }
+  }
+
   var found = List<Evidence>()
   for (number, entry) in rows {
     was_withdrawn = entry.withdrawn_at is some(at) and at <= @revision

@@ -32,3 +32,10 @@ pub fn Observation.next_layer_down(self, layer: Layer) -> Layer? {
     else => none
   }
 }
+
+pub spec fn Observation.mentions(self, layer: Layer) -> Bool {
+  match self {
+    :relation(first, _, second) => layer == first or layer == second
+    :find(holder, _, _) => layer == holder
+  }
+}
