@@ -1,5 +1,5 @@
 // Searches down through the site from one layer.
-import ./meaning { chain_shows, is_chain, is_no_older, steps_down, Trail }
+import ./meaning { is_chain, is_no_older, other_end, steps_down, Trail }
 import ./notebook { Site }
 import ./observation { Evidence, Layer }
 
@@ -105,7 +105,7 @@ proof fn stays_within(descent: Descent, chain: [Evidence], upper: Layer, lower: 
   require descent.layers.has(upper), is_chain(descent.site, chain, upper, lower)
   claim descent.layers.has(lower)
 
-  if chain.first()?.observation is some(:relation(first, _, second)) {
-    stays_within(descent, chain[1..], if first == upper { second } else { first }, lower)
+  if chain.first() is some(link) {
+    stays_within(descent, chain[1..], other_end(link, upper), lower)
   }
 }

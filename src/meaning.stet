@@ -1,4 +1,6 @@
 // What the observations mean, in the terms that the claims use. None of this runs.
+part proofs/meaning
+
 import ./notebook { Site }
 import ./observation { Evidence, Layer, Observation }
 
@@ -8,11 +10,15 @@ pub spec fn steps_down(seen: Observation, upper: Layer, lower: Layer) -> Bool {
     or (relation is :equals and first == lower and second == upper)
 }
 
+pub spec fn other_end(link: Evidence, layer: Layer) -> Layer {
+  :relation(first, _, second) = link.observation else return layer
+  if first == layer { second } else { first }
+}
+
 // Each observation stands, and goes on from the layer that the one before it came to.
 pub spec fn is_chain(site: Site, chain: [Evidence], top: Layer, bottom: Layer) -> Bool {
   link = chain.first() else return top == bottom
-  :relation(first, _, second) = link.observation else return false
-  next = if first == top { second } else { first }
+  next = other_end(link, top)
   site.stands(link)
     and steps_down(link.observation, top, next)
     and is_chain(site, chain[1..], next, bottom)
@@ -36,11 +42,27 @@ pub spec fn is_younger(site: Site, first: Layer, second: Layer) -> Bool {
   }
 }
 
-pub proof fn chain_shows(site: Site, chain: [Evidence], top: Layer, bottom: Layer) {
-  require is_chain(site, chain, top, bottom)
-  claim is_no_older(site, top, bottom)
-  claim if descends(chain) { is_younger(site, top, bottom) }
+// No layer is older than itself.
+pub spec fn is_consistent(site: Site) -> Bool {
+  every layer: Layer { not is_younger(site, layer, layer) }
+}
 
-  trail = Trail { links: chain }
-  prove is_chain(site, trail.links, top, bottom)
+// What may really have happened: a year in which each layer formed. The claims that use it say that
+// a student is never misled, and don't depend on how a chain is defined above.
+pub spec data Past { years: SpecMap<Layer, Int> }
+
+pub spec fn Past.year_of(self, layer: Layer) -> Int { @years.get(layer) else 0 }
+
+pub spec fn Past.agrees_with(self, seen: Observation) -> Bool {
+  match seen {
+    :relation(first, :above | :cuts, second) => @year_of(first) > @year_of(second)
+    :relation(first, :equals, second) => @year_of(first) == @year_of(second)
+    :find(layer, _, year) => @year_of(layer) >= year
+  }
+}
+
+pub spec fn Past.explains(self, site: Site) -> Bool {
+  every evidence: Evidence {
+    if site.stands(evidence) { @agrees_with(evidence.observation) }
+  }
 }

@@ -1,0 +1,83 @@
+// Lemmas about chains.
+part of meaning
+
+pub proof fn chain_shows(site: Site, chain: [Evidence], top: Layer, bottom: Layer) {
+  require is_chain(site, chain, top, bottom)
+  claim is_no_older(site, top, bottom)
+  claim if descends(chain) { is_younger(site, top, bottom) }
+
+  trail = Trail { links: chain }
+  prove is_chain(site, trail.links, top, bottom)
+}
+
+proof fn chains_join(
+  site: Site,
+  upper: [Evidence],
+  lower: [Evidence],
+  top: Layer,
+  middle: Layer,
+  bottom: Layer,
+) {
+  require is_chain(site, upper, top, middle), is_chain(site, lower, middle, bottom)
+  claim is_chain(site, upper + lower, top, bottom)
+
+  if upper.first() is some(link) {
+    chains_join(site, upper[1..], lower, other_end(link, top), middle, bottom)
+    prove (upper + lower)[1..] == upper[1..] + lower
+  }
+}
+
+pub proof fn order_carries(site: Site, top: Layer, middle: Layer, bottom: Layer) {
+  claim if is_no_older(site, top, middle) and is_no_older(site, middle, bottom) {
+    is_no_older(site, top, bottom)
+  }
+
+  claim if is_younger(site, top, middle) and is_no_older(site, middle, bottom) {
+    is_younger(site, top, bottom)
+  }
+
+  claim if is_no_older(site, top, middle) and is_younger(site, middle, bottom) {
+    is_younger(site, top, bottom)
+  }
+
+  prove every upper: Trail, lower: Trail {
+    if is_chain(site, upper.links, top, middle) and is_chain(site, lower.links, middle, bottom) {
+      is_no_older(site, top, bottom)
+        and if descends(upper.links) or descends(lower.links) { is_younger(site, top, bottom) }
+    }
+  } by {
+    chains_join(site, upper.links, lower.links, top, middle, bottom)
+    chain_shows(site, upper.links + lower.links, top, bottom)
+  }
+}
+
+pub proof fn level_chain_reverses(site: Site, chain: [Evidence], top: Layer, bottom: Layer) {
+  require is_chain(site, chain, top, bottom)
+  claim descends(chain) or is_no_older(site, bottom, top)
+
+  if chain.is_empty() {
+    chain_shows(site, chain, bottom, top)
+  } else if not descends(chain) {
+    next = other_end(chain[0], top)
+    level_chain_reverses(site, chain[1..], next, bottom)
+    chain_shows(site, [chain[0]], next, top)
+    order_carries(site, bottom, next, top)
+  }
+}
+
+pub proof fn chain_is_true(site: Site, chain: [Evidence], top: Layer, bottom: Layer) {
+  require is_chain(site, chain, top, bottom)
+  claim every past: Past {
+    if past.explains(site) {
+      if descends(chain) {
+        past.year_of(top) > past.year_of(bottom)
+      } else {
+        past.year_of(top) == past.year_of(bottom)
+      }
+    }
+  }
+
+  if chain.first() is some(link) {
+    chain_is_true(site, chain[1..], other_end(link, top), bottom)
+  }
+}
