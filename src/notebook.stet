@@ -29,8 +29,34 @@ pub Notebook is store.Tables
 
 pub fn Notebook.new() -> Notebook { Notebook {} }
 
+// No entry speaks of a revision that's still to come.
+pub spec fn Notebook.is_well_formed(self) -> Bool {
+  every number: Int {
+    if @entries.row(number) is some(entry) {
+      number <= @revision and if entry.withdrawn_at is some(at) { at <= @revision }
+    }
+  }
+}
+
+pub spec fn Notebook.keeps_history_of(self, earlier: Notebook) -> Bool {
+  earlier.revision <= @revision and every revision: Int, evidence: Evidence {
+    if revision <= earlier.revision {
+      @site_at(revision).stands(evidence) == earlier.site_at(revision).stands(evidence)
+    }
+  }
+}
+
 // Returns the observation's number.
 pub fn Notebook.add(edit self, observation: Observation) -> Int {
+  claim if (old self).is_well_formed() { @is_well_formed() and @keeps_history_of(old self) }
+  claim if (old self).is_well_formed() {
+    every evidence: Evidence {
+      @site().stands(evidence)
+        == ((old self).site().stands(evidence)
+          or evidence == Evidence { number: result, observation })
+    }
+  }
+
   @revision += 1
   @entries.insert(@revision, Entry { observation })
   @revision
@@ -42,6 +68,13 @@ pub fn Notebook.can_withdraw(self, number: Int) -> Bool {
 
 // Returns false if no observation has that number. Withdrawing one again changes nothing.
 pub fn Notebook.withdraw(edit self, number: Int) -> Bool {
+  claim if (old self).is_well_formed() { @is_well_formed() and @keeps_history_of(old self) }
+  claim if (old self).is_well_formed() {
+    every evidence: Evidence {
+      @site().stands(evidence) == ((old self).site().stands(evidence) and evidence.number != number)
+    }
+  }
+
   entry = @entries.get(number) else return false
   if entry.withdrawn_at is none {
     @revision += 1

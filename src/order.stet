@@ -1,6 +1,8 @@
 // Works out which of two layers came first.
+part proofs/order
+
 import ./descent { Descent, misses_nothing }
-import ./meaning { descends, is_chain, is_consistent, is_no_older, is_younger, Past }
+import ./meaning { descends, is_chain, is_consistent, is_no_older, is_younger, Past, Trail }
 import ./notebook { Site }
 import ./observation { Evidence, Layer, Observation }
 
@@ -95,7 +97,7 @@ pub spec fn is_uncontradicted(site: Site, proposed: Observation) -> Bool {
 // It's empty if `proposed` does that alone.
 pub fn find_conflict(site: Site, proposed: Observation) -> List<Evidence>? {
   claim if result is some(chain) { is_contradicted_by(site, proposed, chain) }
-  claim if result is none and is_consistent(site) { is_uncontradicted(site, proposed) }
+  claim if is_consistent(site) { (result is none) == is_uncontradicted(site, proposed) }
 
   // If the earlier observations are true, a true one is never refused.
   claim every past: Past {

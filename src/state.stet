@@ -1,7 +1,9 @@
 // Everything that the server saves.
 import server/saved_state
 import server/store
-import ./notebook { Notebook }
+import ./meaning
+import ./notebook { Notebook, Site }
+import ./observation { Evidence, Observation }
 import ./order
 import ./request { Change, Mistake, Tag }
 
@@ -27,8 +29,34 @@ pub fn State.new() -> State { State {} }
 
 pub const database = saved_state.Database<State>.new()
 
+pub spec fn State.is_valid(self) -> Bool {
+  @notebook.is_well_formed() and meaning.is_consistent(@notebook.site())
+}
+
+pub proof fn new_state_is_valid() { claim State {}.is_valid() }
+
 pub State is saved_state.Stored {
-  fn rules(_before: State, _after: State, edit _tx: saved_state.Tx) {}
+  fn rules(before: State, after: State, edit _tx: saved_state.Tx) {
+    // No change, wherever it's made, can leave a layer older than itself.
+    proved require if before.is_valid() { after.is_valid() }
+  }
+}
+
+spec fn is_carried_out(change: Change, outcome: Outcome, before: Site, after: Site) -> Bool {
+  match (change, outcome) {
+    (:record(proposed), :recorded(number)) => every evidence: Evidence {
+      after.stands(evidence)
+        == (before.stands(evidence) or evidence == Evidence { number, observation: proposed })
+    }
+    (:record(proposed), :refused(revision)) => identical(after, before)
+      and revision == before.revision
+      and not order.is_uncontradicted(before, proposed)
+    (:withdraw(asked), :withdrawn(number) | :missing(number)) => asked == number
+      and every evidence: Evidence {
+        after.stands(evidence) == (before.stands(evidence) and evidence.number != number)
+      }
+    else => false
+  }
 }
 
 pub data Full {}
@@ -36,6 +64,23 @@ pub data Full {}
 // Carries out a change the first time that its tag is seen. A repeat only gets the first outcome.
 pub fn State.submit(edit self, tag: Tag, change: Change, max_changes: Size) -> Outcome
     fails Mistake | Full {
+  claim if (old self).is_valid() { @is_valid() and @notebook.keeps_history_of(old @notebook) }
+
+  // A new change is decided if there's room, and does just what its outcome says.
+  claim if (old @receipts).row(tag) is none and (old @receipts).size() < max_changes { succeeds }
+  claim if (old self).is_valid() and (old @receipts).row(tag) is none and succeeds {
+    is_carried_out(change, result, (old @notebook).site(), @notebook.site())
+  }
+
+  // A repeat changes nothing and gets the first outcome, whose receipt is never lost.
+  claim if fails or (old @receipts).row(tag) is not none { identical(self, old self) }
+  claim if succeeds { @receipts.row(tag) == Receipt { change, outcome: result } }
+  claim if (old @receipts).row(tag) is some(first) and first.change == change {
+    succeeds and result == first.outcome
+  }
+
+  claim @receipts.differs_only_at(old @receipts, tag)
+
   if @receipts.get(tag) is some(receipt) {
     if receipt.change != change { fail :tag_reused }
     return receipt.outcome
@@ -45,24 +90,40 @@ pub fn State.submit(edit self, tag: Tag, change: Change, max_changes: Size) -> O
   is_correction = change is :withdraw(number) and @notebook.can_withdraw(number)
   if @receipts.size() >= max_changes and not is_correction { fail Full {} }
 
-  outcome = @apply(change)
+  outcome = match change {
+    :record(proposed) => @record(proposed)
+    :withdraw(number) => @withdraw(number)
+  }
+
   @receipts.insert(tag, Receipt { change, outcome })
   outcome
 }
 
-fn State.apply(edit self, change: Change) -> Outcome {
-  match change {
-    :record(proposed) => {
-      if order.find_conflict(@notebook.site(), proposed) is not none {
-        return :refused(@notebook.revision)
-      }
-
-      :recorded(@notebook.add(proposed))
-    }
-    :withdraw(number) => if @notebook.withdraw(number) {
-      :withdrawn(number)
-    } else {
-      :missing(number)
-    }
+fn State.record(edit self, proposed: Observation) -> Outcome {
+  claim if (old self).is_valid() { @is_valid() }
+  claim if (old self).is_valid() {
+    is_carried_out(:record(proposed), result, (old @notebook).site(), @notebook.site())
   }
+
+  if order.find_conflict(@notebook.site(), proposed) is not none {
+    return :refused(@notebook.revision)
+  }
+
+  number = @notebook.add(proposed)
+  prove if (old self).is_valid() { meaning.is_consistent(@notebook.site()) } by {
+    order.addition_is_consistent((old @notebook).site(), @notebook.site(), proposed)
+  }
+
+  :recorded(number)
+}
+
+fn State.withdraw(edit self, number: Int) -> Outcome {
+  claim if (old self).is_valid() { @is_valid() }
+
+  was_found = @notebook.withdraw(number)
+  prove if (old self).is_valid() { meaning.is_consistent(@notebook.site()) } by {
+    order.removal_is_consistent((old @notebook).site(), @notebook.site())
+  }
+
+  if was_found { :withdrawn(number) } else { :missing(number) }
 }
