@@ -62,20 +62,10 @@ fn latest_find(site: Site, layers: [Layer]) -> Find? {
   }
 
   var latest: Find? = none
-  for done, layer in layers {
-    invariant if latest is some(find) { is_found_in(site, layers, find) }
-    invariant every seen: Evidence {
-      if site.stands(seen)
-          and seen.observation is :find(holder, _, _)
-          and layers[..done].has(holder) {
-        is_no_later(seen, latest)
-      }
-    }
-
+  for layer in layers {
     spec before = latest
     nearby = site.evidence_about(layer)
     for at, evidence in nearby {
-      invariant if latest is some(find) { is_found_in(site, layers, find) }
       invariant if before is some(earlier) { latest is some(find) and find.year >= earlier.year }
       invariant every seen in nearby[..at] { is_no_later(seen, latest) }
 

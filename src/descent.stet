@@ -41,16 +41,15 @@ pub fn Descent.new(site: Site, top: Layer) -> Descent {
 
   var layers: List<Layer> = [top], links = Map<Layer, Link>(), done = 0
   while done < layers.size {
-    invariant 0 <= done <= layers.size
     invariant is_linked(site, top, layers, links)
+
+    // Once this covers all of the layers, no chain can lead out of them.
     invariant every i in 0..done { is_explored(site, layers[i], layers) }
 
     upper = layers[done]
     nearby = site.evidence_about(upper)
     for at, evidence in nearby {
-      invariant done < layers.size and layers[done] == upper
       invariant is_linked(site, top, layers, links)
-      invariant every i in 0..done { is_explored(site, layers[i], layers) }
       invariant every i in 0..at {
         every next: Layer {
           if steps_down(nearby[i].observation, upper, next) { layers.has(next) }
@@ -80,9 +79,7 @@ pub fn Descent.chain_to(self, bottom: Layer) -> List<Evidence>? {
     invariant @layers.has(layer) == @layers.has(bottom)
 
     link = try @links.get(layer)
-    spec below = upward.reversed()
     upward.push(link.evidence)
-    prove upward.reversed()[1..] == below
     layer = link.upper
   }
 

@@ -31,7 +31,6 @@ fn chain_between(site: Site, top: Layer, bottom: Layer) -> List<Evidence>? {
   below = Descent(site, top)
   proof misses_nothing(below)
   chain = try below.chain_to(bottom)
-  proof meaning.chain_shows(site, chain, top, bottom)
   proof meaning.level_chain_reverses(site, chain, top, bottom)
   proof meaning.chain_is_true(site, chain, top, bottom)
   chain

@@ -5,9 +5,6 @@ pub proof fn chain_shows(site: Site, chain: [Evidence], top: Layer, bottom: Laye
   require is_chain(site, chain, top, bottom)
   claim is_no_older(site, top, bottom)
   claim if descends(chain) { is_younger(site, top, bottom) }
-
-  trail = Trail { links: chain }
-  prove is_chain(site, trail.links, top, bottom)
 }
 
 proof fn chains_join(
@@ -23,7 +20,6 @@ proof fn chains_join(
 
   if upper.first() is some(link) {
     chains_join(site, upper[1..], lower, other_end(link, top), middle, bottom)
-    prove (upper + lower)[1..] == upper[1..] + lower
   }
 }
 
@@ -47,7 +43,6 @@ pub proof fn order_carries(site: Site, top: Layer, middle: Layer, bottom: Layer)
     }
   } by {
     chains_join(site, upper.links, lower.links, top, middle, bottom)
-    chain_shows(site, upper.links + lower.links, top, bottom)
   }
 }
 
@@ -55,9 +50,7 @@ pub proof fn level_chain_reverses(site: Site, chain: [Evidence], top: Layer, bot
   require is_chain(site, chain, top, bottom)
   claim descends(chain) or is_no_older(site, bottom, top)
 
-  if chain.is_empty() {
-    chain_shows(site, chain, bottom, top)
-  } else if not descends(chain) {
+  if not chain.is_empty() and not descends(chain) {
     next = other_end(chain[0], top)
     level_chain_reverses(site, chain[1..], next, bottom)
     chain_shows(site, [chain[0]], next, top)

@@ -13,7 +13,6 @@ pub proof fn removal_is_consistent(before: Site, after: Site) {
     if is_chain(after, trail.links, layer, layer) { not descends(trail.links) }
   } by {
     chain_stood_before(before, after, trail.links, layer, layer)
-    meaning.chain_shows(before, trail.links, layer, layer)
   }
 }
 
@@ -104,16 +103,11 @@ proof fn chain_needs_addition_once(
   require is_chain(after, chain, top, bottom)
   claim leads_with(before, added, top, bottom, descends(chain))
 
-  if chain.is_empty() {
-    meaning.chain_shows(before, chain, top, bottom)
-    return
-  }
+  if chain.is_empty() { return }
 
   link = chain[0]
   next = meaning.other_end(link, top)
   chain_needs_addition_once(before, after, added, chain[1..], next, bottom)
-  prove descends(chain) == (descends([link]) or descends(chain[1..]))
-  prove descends([link]) == (link.observation is :relation(_, :above | :cuts, _))
   if before.stands(link) {
     meaning.chain_shows(before, [link], top, next)
     meaning.order_carries(before, top, next, bottom)
@@ -123,6 +117,5 @@ proof fn chain_needs_addition_once(
     }
   } else {
     meaning.chain_shows(before, [], top, top)
-    prove not is_younger(before, next, next)
   }
 }
