@@ -28,7 +28,7 @@ pub type Question = compare(Layer, Layer) | date(Layer) | list(Layer?)
 pub type Request = change(Change) | question(Question)
 
 pub table Mistake | code: Str         | advice: Str {
-  usage           | "usage"           | "record ..., withdraw N, compare A B, date A or list [A]"
+  usage           | "usage"           | "TAG record ...|withdraw N|compare A B|date A|list [A]"
   observation     | "bad-observation" | "A above|cuts|equals B, or A holds FIND from YEAR"
   layer           | "bad-layer"       | "a layer's name is 1 to 32 of a-z 0-9 - _ . /"
   find            | "bad-find"        | "a find is 1 to 200 bytes of printable text"
