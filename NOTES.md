@@ -12,3 +12,14 @@
 5. Once I withdraw an observation nothing rests on it, and whatever has other support still stands.
 6. However often or late the radio repeats my message, it counts once.
 7. What the server has confirmed is still there after a power cut.
+
+## Other rules
+- A layer needn't be declared. One that nobody has mentioned is unordered and undated, and any layer is the `same` as itself.
+- Names are text, so `012` and `12` are different layers.
+- "Above" and "cuts" both mean strictly younger. `A above A` is refused with an empty chain, and `A equals A` is accepted.
+- The same observation under two tags is two pieces of evidence, and each has to be withdrawn.
+- A reply gives one chain, with the fewest observations. Of several finds from the latest year, it names the nearest. So after a conflicting chain is withdrawn, another may still refuse the observation.
+- A refusal is final for its tag. To try again after a withdrawal, use a new one.
+- Only a change that was decided uses up its tag. A question or a mistake doesn't. Capitals do matter in a tag.
+- Observations' numbers are never reused, and skip one at each withdrawal. `withdraw` takes `3` or `#3`, and says `withdrawn` if it already was.
+- A server that's at `--max-changes` still answers questions and repeats, and still withdraws a standing observation.

@@ -1,3 +1,96 @@
 # Which Layer Came First
 
-A UDP server that keeps the order of an excavation's layers.
+A UDP server for a dig. Students record which layers lie above, cut or equal one another, and what they found in them. It answers which of two layers is older and how early a layer can be, always with the evidence, and refuses an observation that would make a layer older than itself.
+
+## Running it
+
+    stet build
+    tmp/main --listen 127.0.0.1:7070
+
+| Flag | Default | Meaning |
+|-|-|-|
+| `--listen HOST:PORT` | | Where to listen. There's no sign-in or encryption, so keep it to the dig's own network |
+| `--data DIR` | `data` | Where the observations are saved |
+| `--max-changes N` | 100,000 | How many changes to keep, counting refused ones. It can be raised at a restart |
+| `--rate N` | 100 | How many datagrams a second to take from one address. The rest are dropped |
+
+To try it, in bash:
+
+    $ exec 3<>/dev/udp/127.0.0.1/7070
+    $ ask() { echo "$*" >&3; timeout 2 dd bs=1200 count=1 status=none <&3; }
+    $ ask ann-1 record 101 above 102
+    ann-1: recorded #1
+    $ ask ann-2 record 103 cuts 101
+    ann-2: recorded #2
+    $ ask bo-1 record 102 equals 205
+    bo-1: recorded #3
+    $ ask bo-2 record 205 holds coin of Constantine from 330
+    bo-2: recorded #4
+    $ ask ann-3 compare 205 103
+    ann-3: older (3)
+    #2 103 cuts 101
+    #1 101 above 102
+    #3 102 equals 205
+    $ ask ann-4 date 101
+    ann-4: not-before 330 (3)
+    #1 101 above 102
+    #3 102 equals 205
+    #4 205 holds coin of Constantine from 330
+    $ ask bo-3 record 205 above 101
+    bo-3: refused (2)
+    #1 101 above 102
+    #3 102 equals 205
+    $ ask bo-4 withdraw 3
+    bo-4: withdrawn #3
+    $ ask ann-5 date 101
+    ann-5: unknown (0)
+
+## The protocol
+
+A request is one datagram of UTF-8 text, of up to 4,096 bytes. It begins with a *tag*, which is 1 to 64 of `A-Z a-z 0-9 - _ .`, and the reply begins with that tag and a colon. Any other datagram is ignored.
+
+| After the tag | Reply |
+|-|-|
+| `record A above B`, `record A cuts B`, `record A equals B` | `recorded #N`, or `refused (COUNT)` and the conflicting chain |
+| `record A holds FIND from YEAR` | `recorded #N` |
+| `withdraw N` | `withdrawn #N`, or `missing #N` if there never was such an observation |
+| `compare A B` | Whether A is `older`, `younger`, `same` or `unknown`, then `(COUNT)` and the chain |
+| `date A` | `not-before YEAR (COUNT)` and the chain down to the find, or `unknown (0)` |
+| `list`, `list A` | `observations (COUNT)` and those that stand, for the site or for A |
+
+COUNT observations follow, one on each line. A chain runs from the younger layer to the older. A layer's name is 1 to 32 of `a-z 0-9 - _ . /`, and capitals make no difference. FIND is up to 200 bytes of text. YEAR is the earliest in which it could have been made, and is negative for BC.
+
+**If no reply comes, send the same datagram again.** Give each `record` or `withdraw` a tag that has never been used, such as the tablet's name and a counter. It's then carried out once, however often or late it arrives, and every copy gets the first reply. If the order of two requests matters, wait for the first one's reply.
+
+**A reply is at most 1,200 bytes.** If there's more, its last line is like `more ann-6@150.66`. Send the same request with that word in place of the tag. All of the pages describe the site as it was for the first.
+
+**An error** is `error CODE ADVICE`. After `not-confirmed` the change may or may not have been saved, so send it again. The others change nothing: `usage`, `bad-observation`, `bad-layer`, `bad-find`, `bad-year`, `bad-page`, `tag-reused` and `full`.
+
+## What's proved
+
+These are about the functions that decide, and assume that the store's tables work as documented.
+
+- No change leaves a layer older than itself. An observation is refused as a contradiction exactly when it would, and the chain that's found does contradict it.
+- Each `older`, `younger` or `same` has an unbroken chain of standing observations that says so. The answer is `unknown` only if there's no chain either way.
+- A layer's date is that of the latest find in it, level with it or beneath it, and the chain leads to that find. With no such find it has no date.
+- If what the students recorded is true, so is every order and date that they're given, and no true observation is called a contradiction.
+- A withdrawal removes that observation and no other. No change alters the earlier states that pages are read from.
+- A change that's repeated under its tag changes nothing, and has the first one's outcome.
+
+## What's only tested
+
+- Reading requests, passing each to the right function, and writing replies and their pages. Answers are compared with a slow model on random sites.
+- That confirmed changes survive crashes, power cuts and a failing disk, and that tablets can send at the same time.
+- That searches end and give the shortest chain, the choice between `withdrawn` and `missing`, `list`, and the two limits.
+- The built server on one sequence of nearly 100,000 layers. A request takes time in proportion to what lies beneath its layers, which there was up to a quarter of a second. Other requests wait meanwhile.
+
+## The code
+
+| In src/ | Job |
+|-|-|
+| main, service | The socket, and carrying out a request |
+| request, reply | The protocol's text |
+| state | What's saved, and deciding each change once |
+| observation, notebook | The observations, and the site as it was at any revision |
+| descent, order, dating | The search, and the orders and dates that come from it |
+| meaning, proofs/ | The terms that the claims use, and lemmas |
