@@ -12,7 +12,7 @@ A UDP server for a dig. Students record which layers lie above, cut or equal one
 | `--listen HOST:PORT` | | Where to listen. There's no sign-in or encryption, so keep it to the dig's own network |
 | `--data DIR` | `data` | Where the observations are saved |
 | `--max-changes N` | 100,000 | How many changes to keep, counting refused ones. It can be raised at a restart |
-| `--rate N` | 100 | How many datagrams a second to take from one address. The rest are dropped |
+| `--rate N` | 100 | How many datagrams a second to take from one address. The rest are dropped. Each counts once more for every 2,000 observations and withdrawals, as searches get longer |
 
 To try it, in bash:
 

@@ -17,7 +17,11 @@ const max_request_size = 4096
 // Further datagrams wait in the socket's buffer.
 const max_open_requests = 64
 
-type PerSecond = Int where 1 <= it <= 1_000_000
+// A search of this many observations takes about 4 ms, so at the default rate one address can't
+// take half of the server's time.
+const changes_per_weight = 2_000
+
+type PerSecond = Int where 1 <= it <= 1_000_000_000
 
 data Options is cli.Cli {
   listen: net.Address,          // where the tablets send their datagrams
@@ -37,6 +41,12 @@ fn receive(socket: net.Socket) -> tasks.Next<Datagram> {
   }
 }
 
+// How many datagrams one counts as, since it may cause a search of the whole site. One a second
+// always gets through.
+fn weight(changes: Int, per_second: PerSecond) -> Int {
+  min(1 + changes / changes_per_weight, per_second)
+}
+
 // This holds off a runaway tablet. It also bounds what's sent to an address that someone has
 // forged, so a datagram that's over the limit gets no reply.
 fn is_within_rate(sender: net.Peer, per_second: PerSecond) -> Bool {
@@ -44,7 +54,7 @@ fn is_within_rate(sender: net.Peer, per_second: PerSecond) -> Bool {
   rate.spend(
     rate.Rate { name: "datagrams", n: per_second, burst: per_second },
     "{endpoint.address}",
-    1,
+    weight(database.state().notebook.revision, per_second),
   )
 }
 

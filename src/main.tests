@@ -266,6 +266,11 @@ test "an address that sends too fast is ignored until it slows down" {
   })
 }
 
+test "a datagram weighs more on a larger site, but never too much to get through" {
+  expect weight(1_999, 100) == 1 and weight(100_000, 100) == 51
+  expect weight(1_000_000, 100) == 100
+}
+
 test "capitals and extra spaces make no difference, except in the tag" {
   with_server(() => {
     expect send(" Ann-1\tRecord  T2/17A ABOVE Natural\r\n") == "Ann-1: recorded #1"

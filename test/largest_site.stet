@@ -9,7 +9,7 @@ const depth = 99_998
 
 fn start_server(port: net.Port) -> exec.Child {
   program = Env.get("PROGRAM") else panic("PROGRAM isn't set")
-  command = exec.any_program(program, ["--listen", "127.0.0.1:{port}", "--rate", "1000000"])
+  command = exec.any_program(program, ["--listen", "127.0.0.1:{port}", "--rate", "1000000000"])
   :started(server) = exec.start(command, exec.Start { output: :pipe, error: :inherit })
     else panic("the server didn't start")
   if Exec.stream(server, :output)?.next() is none { panic("the server didn't listen") }
