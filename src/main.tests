@@ -25,6 +25,11 @@ fn record_all(observations: List<Text>) {
   }
 }
 
+// The lines that cite what `record_all` recorded.
+fn numbered(observations: [Text]) -> List<Text> {
+  List.filled_by(observations.size, i => "#{i + 1} {observations[i]}")
+}
+
 // Asks for the pages that follow `first_page`, and returns the lines of evidence on all of them.
 fn read_on(first_page: Str, question: Str) -> List<Text> {
   var page: Text = first_page, evidence = List<Text>()
@@ -148,6 +153,37 @@ test "a long chain's pages fit together, though it's broken between them" {
     expect send("r record 1 above 100") == "r: recorded #152"
     expect read_on(first_page, asked) == List.filled_by(150, i => "#{i + 1} {i} above {i + 1}")
     expect send("later compare 0 150") == "later: unknown (0)"
+  })
+}
+
+test "a date's pages lead all the way to its find, though that's withdrawn between them" {
+  with_server(() => {
+    observations = List.filled_by(150, i => "{i} above {i + 1}") + ["150 holds coin from 330"]
+    record_all(observations)
+    first_page = send("q date 0")
+    expect first_page.starts_with("q: not-before 330 (151)\n")
+    expect first_page.contains("\nmore q@151.")
+
+    expect send("w withdraw 151") == "w: withdrawn #151"
+    expect send("r record 0 holds pipe from 1600") == "r: recorded #153"
+    expect read_on(first_page, "date 0") == numbered(observations)
+    expect send("later date 0") == "later: not-before 1600 (1)\n#153 0 holds pipe from 1600"
+  })
+}
+
+test "the pages of a layer's list fit together, across changes and a power cut" {
+  with_server(() => {
+    observations = List.filled_by(150, i => "pit cuts {i}")
+    record_all(observations + ["1 above 2"])
+    first_page = send("q list pit")
+    expect first_page.starts_with("q: observations (150)\n")
+    expect first_page.contains("\nmore q@151.")
+
+    expect send("w withdraw 120") == "w: withdrawn #120"
+    expect send("r record turf above pit") == "r: recorded #153"
+    power_loss()
+    start([])
+    expect read_on(first_page, "list pit") == numbered(observations)
   })
 }
 
