@@ -209,6 +209,24 @@ test "a repeat gets the first reply, even after a power cut" {
   })
 }
 
+test "a repeated refusal names its first chain after a power cut, though that's been withdrawn" {
+  with_server(() => {
+    record_all(["a above b", "b above c"])
+    refusal = "r: refused (2)\n#1 a above b\n#2 b above c"
+    expect send("r record c above a") == refusal
+    power_loss()
+    start([])
+    expect send("w withdraw 1") == "w: withdrawn #1"
+    expect send("r record c above a") == refusal
+
+    expect send("shorter record a cuts c") == "shorter: recorded #4"
+    power_loss()
+    start([])
+    expect send("r record c above a") == refusal
+    expect send("new record c above a") == "new: refused (1)\n#4 a cuts c"
+  })
+}
+
 test "late copies don't revive a withdrawn observation, or slip in a refused one" {
   with_server(() => {
     exchanges = [
@@ -230,6 +248,29 @@ test "a tag can't be used for a different change" {
     expect send("a1 record a above b") == "a1: recorded #1"
     expect send("a1 {each("record a above c", "withdraw 1")}").starts_with("a1: error tag-reused ")
     expect send("a1 list") == "a1: observations (1)\n#1 a above b"
+  })
+}
+
+test "tags that differ only in their capitals name different changes" {
+  with_server(() => {
+    exchanges = [
+      ("Ann-1 record a above b", "Ann-1: recorded #1"),
+      ("ann-1 record a above b", "ann-1: recorded #2"),
+      ("ANN-1 withdraw 1", "ANN-1: withdrawn #1"),
+    ]
+    for (asked, reply) in exchanges { expect send(asked) == reply }
+    for (asked, reply) in reverse exchanges { expect send(asked) == reply }
+
+    expect send("q list") == "q: observations (1)\n#2 a above b"
+  })
+}
+
+test "a question, a mistake or a page doesn't use up its tag or the server's room" {
+  with_flags(["--max-changes", "1"], () => {
+    expect send("a1 list") == "a1: observations (0)"
+    expect send("a1 record a beside b").starts_with("a1: error bad-observation ")
+    expect send("a1@0.0 record b above a").starts_with("a1@0.0: error bad-page ")
+    expect send("a1 record a above b") == "a1: recorded #1"
   })
 }
 
@@ -283,6 +324,18 @@ test "whatever fails, a confirmed withdrawal is kept" {
   })
 }
 
+test "whatever fails, a refusal that was sent is final" {
+  with_server(() => {
+    record_all(["a above b"])
+    reply = simulate(() => send("r record b above a", tablet: "other"))
+    power_loss()
+    start([])
+
+    expect send("w withdraw 1") == "w: withdrawn #1"
+    if reply.starts_with("r: refused") { expect send("r record b above a") == reply }
+  })
+}
+
 test "a full server still answers questions and repeats, and takes withdrawals" {
   with_flags(["--max-changes", "2"], () => {
     record_all(["a above b", "b above c"])
@@ -291,6 +344,40 @@ test "a full server still answers questions and repeats, and takes withdrawals" 
     expect send("setup-0 record a above b") == "setup-0: recorded #1"
     expect send("w2 withdraw 1") == "w2: withdrawn #1"
     expect send("q list") == "q: observations (1)\n#2 b above c"
+  })
+}
+
+test "refused and missing changes count toward the limit, and their repeats don't" {
+  with_flags(["--max-changes", "3"], () => {
+    for _ in 0..2 {
+      expect send("a1 record a above a") == "a1: refused (0)"
+      expect send("a2 withdraw 9") == "a2: missing #9"
+    }
+
+    expect send("a3 record a above b") == "a3: recorded #1"
+    expect send("a4 record b above c").starts_with("a4: error full ")
+  })
+}
+
+test "a full server takes just one withdrawal of each observation" {
+  with_flags(["--max-changes", "1"], () => {
+    record_all(["a above b"])
+    expect send("w1 withdraw 1") == "w1: withdrawn #1"
+    expect send("w2 withdraw 1").starts_with("w2: error full ")
+    expect send("w1 withdraw 1") == "w1: withdrawn #1"
+  })
+}
+
+test "a server stays full across a restart, until its limit is raised" {
+  with_flags(["--max-changes", "1"], () => {
+    record_all(["a above b"])
+    start([])
+    expect send("r record b above c").starts_with("r: error full ")
+
+    start(["--max-changes", "2", "--listen", "127.0.0.1:8090"])
+    expect send("r record b above c") == "r: recorded #2"
+    expect send("s record c above d").starts_with("s: error full ")
+    expect send("q list") == "q: observations (2)\n#1 a above b\n#2 b above c"
   })
 }
 
