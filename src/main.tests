@@ -1,7 +1,8 @@
 // These tests run the real main on a simulated network, disk and clock.
 import tasks
 import server/scenarios {
-  checkpoint, power_loss, send_sigterm, set_disk_fault, start, wait, udp_connect_to, write_bytes,
+  checkpoint, host, power_loss, send_sigterm, set_disk_fault, start, wait, udp_connect_to,
+  write_bytes,
 }
 
 with scenarios
@@ -386,6 +387,48 @@ test "an address that sends too fast is ignored until it slows down" {
     replies = tasks.map_index(5, i => send("r{i} record a above b", tablet: "port-{i}"))
     expect replies.count(reply => reply.is_empty()) == 3
     expect send("q list").starts_with("q: observations (2)\n")
+  })
+}
+
+// A program for another machine, since all of a scene's own datagrams come from one address. It
+// asks five questions at once, and prints how many were answered.
+fn hasty_tablet() -> u8 {
+  :ok(socket) = Udp.connect("server", 8090) else panic("there's no socket")
+  for _ in 0..5 { _ = Udp.write(socket, "q list") }
+
+  var answered = 0, replies = List<u8>()
+  while tasks.limit_waits(50ms, () => Udp.receive(socket, edit replies, 1200)) is :ok(_, _) {
+    answered += 1
+  }
+
+  Console.print("{answered}")
+  0
+}
+
+test "a runaway tablet doesn't use up another address's rate" {
+  flags: [Str] = ["--rate", "2", "--listen", "0.0.0.0:8090"]
+  scenarios.run(main, settings: flags, other_programs: _ => hasty_tablet(), () => {
+    answered = tasks.map_index(3, i => host("tablet-{i}").run_command("", program: "tablet").stdout)
+    expect answered == ["2\n", "2\n", "2\n"]
+  })
+}
+
+// Waits for a fresh allowance, and then asks 30 questions at once.
+fn answers_to_a_burst() -> Int {
+  wait(2s)
+  tasks.map_index(30, i => send("q date x", tablet: "port-{i}")).count(reply => reply != "")
+}
+
+test "an address gets half as many answers once the site has 2,000 changes" {
+  set_time_limit(120s)
+  with_flags(["--rate", "10000"], () => {
+    record_all(List.filled_by(1_999, i => "{i} above {i + 1}"))
+    start(["--rate", "20", "--listen", "127.0.0.1:8090"])
+    expect answers_to_a_burst() == 20
+    expect send("w withdraw 1") == "w: withdrawn #1"
+    expect answers_to_a_burst() == 10
+    start([])
+    expect answers_to_a_burst() == 10
   })
 }
 
