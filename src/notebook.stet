@@ -39,11 +39,15 @@ pub spec fn Notebook.is_well_formed(self) -> Bool {
 }
 
 pub spec fn Notebook.keeps_history_of(self, earlier: Notebook) -> Bool {
-  earlier.revision <= @revision and every revision: Int, evidence: Evidence {
-    if revision <= earlier.revision {
-      @site_at(revision).stands(evidence) == earlier.site_at(revision).stands(evidence)
+  earlier.revision <= @revision
+    and (every number: Int {
+      if earlier.site().has_used(number) { @site().has_used(number) }
+    })
+    and every revision: Int, evidence: Evidence {
+      if revision <= earlier.revision {
+        @site_at(revision).stands(evidence) == earlier.site_at(revision).stands(evidence)
+      }
     }
-  }
 }
 
 // Returns the observation's number.
@@ -63,11 +67,20 @@ pub fn Notebook.add(edit self, observation: Observation) -> Int {
 }
 
 pub fn Notebook.can_withdraw(self, number: Int) -> Bool {
+  claim if @is_well_formed() {
+    result == any evidence: Evidence { @site().stands(evidence) and evidence.number == number }
+  }
+
+  prove if @is_well_formed() and @entries.row(number) is some(row) and row.withdrawn_at is none {
+    @site().stands(Evidence { number, observation: row.observation })
+  }
+
   @entries.get(number) is some(entry) and entry.withdrawn_at is none
 }
 
 // Returns false if no observation has that number. Withdrawing one again changes nothing.
 pub fn Notebook.withdraw(edit self, number: Int) -> Bool {
+  claim if (old self).is_well_formed() { result == (old self).site().has_used(number) }
   claim if (old self).is_well_formed() { @is_well_formed() and @keeps_history_of(old self) }
   claim if (old self).is_well_formed() {
     every evidence: Evidence {
@@ -95,6 +108,11 @@ pub fn Notebook.site_at(self, revision: Int) -> Site { Site { notebook: self, re
 pub spec fn Site.stands(self, evidence: Evidence) -> Bool {
   entry = @notebook.entries.row(evidence.number) else return false
   entry.observation == evidence.observation and is_current(evidence.number, entry, @revision)
+}
+
+// An observation had been recorded under that number by this revision, whether or not it stands.
+pub spec fn Site.has_used(self, number: Int) -> Bool {
+  number <= @revision and @notebook.entries.row(number) is not none
 }
 
 spec fn is_current(number: Int, entry: Entry, revision: Int) -> Bool {

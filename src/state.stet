@@ -44,19 +44,28 @@ pub State is saved_state.Stored {
 
 spec fn is_carried_out(change: Change, outcome: Outcome, before: Site, after: Site) -> Bool {
   match (change, outcome) {
-    (:record(proposed), :recorded(number)) => every evidence: Evidence {
-      after.stands(evidence)
-        == (before.stands(evidence) or evidence == Evidence { number, observation: proposed })
-    }
+    (:record(proposed), :recorded(number)) => not before.has_used(number)
+      and every evidence: Evidence {
+        after.stands(evidence)
+          == (before.stands(evidence) or evidence == Evidence { number, observation: proposed })
+      }
     (:record(proposed), :refused(revision)) => identical(after, before)
       and revision == before.revision
       and not order.is_uncontradicted(before, proposed)
-    (:withdraw(asked), :withdrawn(number) | :missing(number)) => asked == number
+    (:withdraw(asked), :withdrawn(number)) => asked == number
+      and before.has_used(number)
       and every evidence: Evidence {
         after.stands(evidence) == (before.stands(evidence) and evidence.number != number)
       }
+    (:withdraw(asked), :missing(number)) =>
+      asked == number and not before.has_used(number) and identical(after, before)
     else => false
   }
+}
+
+spec fn withdraws_what_stands(change: Change, site: Site) -> Bool {
+  change is :withdraw(number)
+    and any evidence: Evidence { site.stands(evidence) and evidence.number == number }
 }
 
 pub data Full {}
@@ -72,11 +81,22 @@ pub fn State.submit(edit self, tag: Tag, change: Change, max_changes: Size) -> O
     is_carried_out(change, result, (old @notebook).site(), @notebook.site())
   }
 
+  // With no room, only the withdrawal of an observation that stands is decided.
+  claim if (old self).is_valid()
+      and (old @receipts).row(tag) is none
+      and (old @receipts).size() >= max_changes {
+    if withdraws_what_stands(change, (old @notebook).site()) { succeeds } else { fails Full }
+  }
+
   // A repeat changes nothing and gets the first outcome, whose receipt is never lost.
   claim if fails or (old @receipts).row(tag) is not none { identical(self, old self) }
   claim if succeeds { @receipts.row(tag) == Receipt { change, outcome: result } }
-  claim if (old @receipts).row(tag) is some(first) and first.change == change {
-    succeeds and result == first.outcome
+  claim if (old @receipts).row(tag) is some(first) {
+    if first.change == change {
+      succeeds and result == first.outcome
+    } else {
+      fails Mistake.tag_reused
+    }
   }
 
   claim @receipts.differs_only_at(old @receipts, tag)
