@@ -1,4 +1,6 @@
 // Everything that the server saves.
+part proofs/state
+
 import server/saved_state
 import server/store
 import ./meaning
@@ -29,8 +31,27 @@ pub fn State.new() -> State { State {} }
 
 pub const database = saved_state.Database<State>.new()
 
+// Pages and repeated refusals are read from earlier revisions, so this covers those too.
 pub spec fn State.is_valid(self) -> Bool {
-  @notebook.is_well_formed() and meaning.is_consistent(@notebook.site())
+  @notebook.is_well_formed() and was_always_consistent(@notebook) and every tag: Tag {
+    if @receipts.row(tag) is some(receipt) {
+      has_grounds(@notebook, receipt.change, receipt.outcome)
+    }
+  }
+}
+
+pub spec fn was_always_consistent(book: Notebook) -> Bool {
+  every revision: Int {
+    if revision <= book.revision { meaning.is_consistent(book.site_at(revision)) }
+  }
+}
+
+// A refusal names a revision of the site that does contradict the observation.
+pub spec fn has_grounds(book: Notebook, change: Change, outcome: Outcome) -> Bool {
+  :refused(revision) = outcome else return true
+  revision <= book.revision
+    and change is :record(proposed)
+    and not order.is_uncontradicted(book.site_at(revision), proposed)
 }
 
 pub proof fn new_state_is_valid() { claim State {}.is_valid() }
@@ -39,6 +60,12 @@ pub State is saved_state.Stored {
   fn rules(before: State, after: State, edit _tx: saved_state.Tx) {
     // No change, wherever it's made, can leave a layer older than itself.
     proved require if before.is_valid() { after.is_valid() }
+
+    // Nor can it alter an earlier revision, or a receipt.
+    proved require if before.is_valid() { after.notebook.keeps_history_of(before.notebook) }
+    proved require every tag: Tag {
+      if before.receipts.row(tag) is some(receipt) { after.receipts.row(tag) == receipt }
+    }
   }
 }
 
@@ -130,8 +157,9 @@ fn State.record(edit self, proposed: Observation) -> Outcome {
   }
 
   number = @notebook.add(proposed)
-  prove if (old self).is_valid() { meaning.is_consistent(@notebook.site()) } by {
+  prove if (old self).is_valid() { @is_valid() } by {
     order.addition_is_consistent((old @notebook).site(), @notebook.site(), proposed)
+    next_revision_is_valid(old self, self)
   }
 
   :recorded(number)
@@ -141,8 +169,9 @@ fn State.withdraw(edit self, number: Int) -> Outcome {
   claim if (old self).is_valid() { @is_valid() }
 
   was_found = @notebook.withdraw(number)
-  prove if (old self).is_valid() { meaning.is_consistent(@notebook.site()) } by {
+  prove if (old self).is_valid() { @is_valid() } by {
     order.removal_is_consistent((old @notebook).site(), @notebook.site())
+    next_revision_is_valid(old self, self)
   }
 
   if was_found { :withdrawn(number) } else { :missing(number) }
