@@ -119,7 +119,11 @@ spec fn is_current(number: Int, entry: Entry, revision: Int) -> Bool {
   number <= revision and if entry.withdrawn_at is some(at) { revision < at }
 }
 
-pub fn Site.all_evidence(self) -> List<Evidence> { @standing(@notebook.entries.all().to_list()) }
+pub fn Site.all_evidence(self) -> List<Evidence> {
+  claim every evidence: Evidence { result.has(evidence) == @stands(evidence) }
+
+  @standing(@notebook.entries.all().to_list())
+}
 
 pub fn Site.evidence_about(self, layer: Layer) -> List<Evidence> {
   claim every evidence in result { @stands(evidence) and evidence.observation.mentions(layer) }

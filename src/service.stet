@@ -2,12 +2,14 @@
 // what's on disk.
 import error
 import server/rules
+import server/saved_state
 import ./dating
 import ./notebook { Site }
 import ./order
+import ./promises { is_answer }
 import ./reply { Reply }
 import ./request { Change, Heading, Mistake, Question, Request, Tag }
-import ./state { database, Full }
+import ./state { database, Full, State }
 
 // Returns the datagram to send back, if any.
 pub fn respond(datagram: [u8], max_changes: Size) -> Text? {
@@ -16,6 +18,16 @@ pub fn respond(datagram: [u8], max_changes: Size) -> Text? {
 }
 
 fn reply_to(heading: Heading, body: [u8], max_changes: Size) -> Reply {
+  // A question is answered from the saved site, at its page's revision if it has one.
+  claim if request.parse(body) returns :question(question) {
+    any saved_state.Database<State>.state(_) returned saved {
+      revision = heading.page?.revision else saved.notebook.revision
+      if revision <= saved.notebook.revision {
+        is_answer(result, question, saved.notebook.site_at(revision))
+      }
+    }
+  }
+
   parsed = request.parse(body) catch mistake { return :line("{mistake}") }
   if heading.page is some(page) {
     return answer_again(parsed, page.revision) else :line("{Mistake.page}")
@@ -67,6 +79,8 @@ fn make_change(tag: Tag, change: Change, max_changes: Size) -> Reply {
 }
 
 fn answer(site: Site, question: Question) -> Reply {
+  claim is_answer(result, question, site)
+
   match question {
     :compare(first, second) => {
       comparison = order.compare(site, first, second)

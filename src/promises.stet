@@ -1,0 +1,61 @@
+// What each request has to be told, in the protocol's own words. None of this runs.
+import ./meaning { descends, is_chain, is_no_older }
+import ./notebook { Site }
+import ./observation { Evidence, Layer }
+import ./reply { Reply }
+import ./request { Question }
+
+// The reply is right for this site, and names its revision for the later pages.
+pub spec fn is_answer(reply: Reply, question: Question, site: Site) -> Bool {
+  :listing(verdict, cited, revision) = reply else return false
+  revision == site.revision and match question {
+    :compare(first, second) => is_comparison(verdict, cited, site, first, second)
+    :date(layer) => is_dating(verdict, cited, site, layer)
+    :list(wanted) => verdict == "observations" and every evidence: Evidence {
+      cited.has(evidence)
+        == (site.stands(evidence)
+          and if wanted is some(layer) { evidence.observation.mentions(layer) })
+    }
+  }
+}
+
+spec fn is_comparison(
+  verdict: Str,
+  chain: [Evidence],
+  site: Site,
+  first: Layer,
+  second: Layer,
+) -> Bool {
+  match verdict {
+    "older" => is_chain(site, chain, second, first) and descends(chain)
+    "younger" => is_chain(site, chain, first, second) and descends(chain)
+    "same" => is_chain(site, chain, first, second) and not descends(chain)
+    "unknown" => chain.is_empty()
+      and not is_no_older(site, first, second)
+      and not is_no_older(site, second, first)
+    else => false
+  }
+}
+
+// The last line is the latest find in or beneath the layer, and those before it lead down to it.
+spec fn is_dating(verdict: Str, cited: [Evidence], site: Site, layer: Layer) -> Bool {
+  find = cited.last()
+    else return verdict == "unknown" and every year: Int { not has_find_from(site, layer, year) }
+
+  :find(holder, _, latest) = find.observation else return false
+  verdict == "not-before {latest}"
+    and site.stands(find)
+    and is_chain(site, cited[..cited.size - 1], layer, holder)
+    and every year: Int {
+      if has_find_from(site, layer, year) { year <= latest }
+    }
+}
+
+spec fn has_find_from(site: Site, layer: Layer, year: Int) -> Bool {
+  any evidence: Evidence {
+    site.stands(evidence)
+      and evidence.observation is :find(holder, _, made)
+      and made == year
+      and is_no_older(site, layer, holder)
+  }
+}
