@@ -1,9 +1,11 @@
 // What each request has to be told, in the protocol's own words. None of this runs.
 import ./meaning { descends, is_chain, is_no_older }
-import ./notebook { Site }
+import ./notebook { Notebook, Site }
 import ./observation { Evidence, Layer }
+import ./order { is_contradicted_by }
 import ./reply { Reply }
-import ./request { Question }
+import ./request { Change, Question }
+import ./state { Outcome }
 
 // The reply is right for this site, and names its revision for the later pages.
 pub spec fn is_answer(reply: Reply, question: Question, site: Site) -> Bool {
@@ -59,3 +61,19 @@ spec fn has_find_from(site: Site, layer: Layer, year: Int) -> Bool {
       and is_no_older(site, layer, holder)
   }
 }
+
+// The reply gives the outcome, and a refusal has a chain that stood when it was decided.
+pub spec fn is_report(reply: Reply, change: Change, outcome: Outcome, book: Notebook) -> Bool {
+  match (outcome, reply) {
+    (:recorded(number), :line(text)) => text == "recorded #{number}"
+    (:withdrawn(number), :line(text)) => text == "withdrawn #{number}"
+    (:missing(number), :line(text)) => text == "missing #{number}"
+    (:refused(decided_at), :listing(verdict, chain, revision)) => verdict == "refused"
+      and revision == decided_at
+      and change is :record(proposed)
+      and is_contradicted_by(book.site_at(revision), proposed, chain)
+    else => false
+  }
+}
+
+pub spec fn is_error(reply: Reply) -> Bool { reply is :line(text) and text.starts_with("error ") }

@@ -2,14 +2,14 @@
 // what's on disk.
 import error
 import server/rules
-import server/saved_state
+import server/saved_state { Database }
 import ./dating
-import ./notebook { Site }
+import ./notebook { Notebook, Site }
 import ./order
-import ./promises { is_answer }
+import ./promises { is_answer, is_error, is_report }
 import ./reply { Reply }
 import ./request { Change, Heading, Mistake, Question, Request, Tag }
-import ./state { database, Full, State }
+import ./state { database, Full, Outcome, State }
 
 // Returns the datagram to send back, if any.
 pub fn respond(datagram: [u8], max_changes: Size) -> Text? {
@@ -20,7 +20,7 @@ pub fn respond(datagram: [u8], max_changes: Size) -> Text? {
 fn reply_to(heading: Heading, body: [u8], max_changes: Size) -> Reply {
   // A question is answered from the saved site, at its page's revision if it has one.
   claim if request.parse(body) returns :question(question) {
-    any saved_state.Database<State>.state(_) returned saved {
+    any Database<State>.state(_) returned saved {
       revision = heading.page?.revision else saved.notebook.revision
       if revision <= saved.notebook.revision {
         is_answer(result, question, saved.notebook.site_at(revision))
@@ -28,9 +28,42 @@ fn reply_to(heading: Heading, body: [u8], max_changes: Size) -> Reply {
     }
   }
 
+  // A later page of a refusal names a real conflict too.
+  claim if heading.page is some(page) and request.parse(body) returns :change(change) {
+    is_error(result)
+      or any Database<State>.state(_) returned saved {
+        is_report(result, change, :refused(page.revision), saved.notebook)
+      }
+  }
+
+  // Only the change that was asked for is made, under its own tag, and a page never makes one.
+  claim before State.submit(_, tag, change, limit) {
+    request.parse(body) returns :change(asked)
+      and change == asked
+      and heading == Heading { tag }
+      and limit == max_changes
+  }
+
+  // A change goes to the store, and gets an error unless the store says that it's saved.
+  claim if heading.page is none and request.parse(body) returns :change(_) {
+    Database.change returned _ or (Database.change called and is_error(result))
+  }
+
+  // Once it's saved, the reply is the report of what was decided.
+  claim before report(state, change, outcome) {
+    Database<State>.change<Outcome> returned outcome
+      and request.parse(body) returns :change(asked)
+      and change == asked
+      and last Database<State>.state returned saved
+      and identical(saved.value, state)
+  }
+
+  claim after Database.change returned _ { report returned some(result) }
+
   parsed = request.parse(body) catch mistake { return :line("{mistake}") }
   if heading.page is some(page) {
-    return answer_again(parsed, page.revision) else :line("{Mistake.page}")
+    return answer_again(database.state().notebook, parsed, page.revision)
+      else :line("{Mistake.page}")
   }
 
   match parsed {
@@ -41,11 +74,10 @@ fn reply_to(heading: Heading, body: [u8], max_changes: Size) -> Reply {
 
 // Returns the listing that the request got at an earlier revision, if it got one. It never makes a
 // change, even one that would be accepted by now.
-fn answer_again(asked: Request, revision: Int) -> Reply? {
-  saved = database.state()
-  if revision > saved.notebook.revision { return none }
+fn answer_again(book: Notebook, asked: Request, revision: Int) -> Reply? {
+  if revision > book.revision { return none }
 
-  site = saved.notebook.site_at(revision)
+  site = book.site_at(revision)
   match asked {
     :question(question) => answer(site, question)
     :change(:record(proposed)) =>
@@ -55,10 +87,11 @@ fn answer_again(asked: Request, revision: Int) -> Reply? {
 }
 
 fn make_change(tag: Tag, change: Change, max_changes: Size) -> Reply {
-  outcome = database.change(
-    rules.no_caller(),
-    (state, _) => state.submit(tag, change, max_changes),
-  ) catch e {
+  outcome = database.change(rules.no_caller(), (state, _) => {
+    claim if succeeds { state.has_receipt(tag, change, result) }
+
+    state.submit(tag, change, max_changes)
+  }) catch e {
     match e {
       Mistake(mistake) => return :line("{mistake}")
       Full(_) => return :line("error full the server needs a larger --max-changes")
@@ -69,10 +102,21 @@ fn make_change(tag: Tag, change: Change, max_changes: Size) -> Reply {
     }
   }
 
+  report(database.state(), change, outcome) else panic("the store shows the receipt that it saved")
+}
+
+// Puts an outcome into words. Returns none for a refusal that has no conflicting chain.
+fn report(saved: State, change: Change, outcome: Outcome) -> Reply? {
+  claim if result is some(reply) { is_report(reply, change, outcome, saved.notebook) }
+
+  // A saved refusal's chain is always found again, whatever has been changed since.
+  claim every tag: Tag {
+    if saved.is_valid() and saved.has_receipt(tag, change, outcome) { result is not none }
+  }
+
   match outcome {
     :recorded(number) => :line("recorded #{number}")
-    :refused(revision) =>
-      answer_again(:change(change), revision) else panic("an earlier revision never changes")
+    :refused(revision) => answer_again(saved.notebook, :change(change), revision)
     :withdrawn(number) => :line("withdrawn #{number}")
     :missing(number) => :line("missing #{number}")
   }

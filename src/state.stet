@@ -31,6 +31,10 @@ pub fn State.new() -> State { State {} }
 
 pub const database = saved_state.Database<State>.new()
 
+pub spec fn State.has_receipt(self, tag: Tag, change: Change, outcome: Outcome) -> Bool {
+  @receipts.row(tag) == Receipt { change, outcome }
+}
+
 // Pages and repeated refusals are read from earlier revisions, so this covers those too.
 pub spec fn State.is_valid(self) -> Bool {
   @notebook.is_well_formed() and was_always_consistent(@notebook) and every tag: Tag {
@@ -40,14 +44,14 @@ pub spec fn State.is_valid(self) -> Bool {
   }
 }
 
-pub spec fn was_always_consistent(book: Notebook) -> Bool {
+spec fn was_always_consistent(book: Notebook) -> Bool {
   every revision: Int {
     if revision <= book.revision { meaning.is_consistent(book.site_at(revision)) }
   }
 }
 
 // A refusal names a revision of the site that does contradict the observation.
-pub spec fn has_grounds(book: Notebook, change: Change, outcome: Outcome) -> Bool {
+spec fn has_grounds(book: Notebook, change: Change, outcome: Outcome) -> Bool {
   :refused(revision) = outcome else return true
   revision <= book.revision
     and change is :record(proposed)
@@ -117,7 +121,7 @@ pub fn State.submit(edit self, tag: Tag, change: Change, max_changes: Size) -> O
 
   // A repeat changes nothing and gets the first outcome, whose receipt is never lost.
   claim if fails or (old @receipts).row(tag) is not none { identical(self, old self) }
-  claim if succeeds { @receipts.row(tag) == Receipt { change, outcome: result } }
+  claim if succeeds { @has_receipt(tag, change, result) }
   claim if (old @receipts).row(tag) is some(first) {
     if first.change == change {
       succeeds and result == first.outcome
