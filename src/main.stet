@@ -59,6 +59,13 @@ fn is_within_rate(sender: net.Peer, per_second: PerSecond) -> Bool {
 }
 
 fn handle(socket: net.Socket, datagram: Datagram, options: Options) {
+  // All that's sent is the reply to this datagram, and only to its sender.
+  claim before Udp.reply(_, recipient, bytes) {
+    recipient == datagram.sender
+      and last service.respond(datagram.bytes, options.max_changes) returned some(text)
+      and bytes == text.bytes
+  }
+
   if not is_within_rate(datagram.sender, options.rate) { return }
   reply = service.respond(datagram.bytes, options.max_changes) else return
 

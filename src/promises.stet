@@ -4,7 +4,7 @@ import ./notebook { Notebook, Site }
 import ./observation { Evidence, Layer }
 import ./order { is_contradicted_by }
 import ./reply { Reply }
-import ./request { Change, Question }
+import ./request { Change, Heading, Mistake, Question }
 import ./state { Outcome }
 
 // The reply is right for this site, and names its revision for the later pages.
@@ -77,3 +77,34 @@ pub spec fn is_report(reply: Reply, change: Change, outcome: Outcome, book: Note
 }
 
 pub spec fn is_error(reply: Reply) -> Bool { reply is :line(text) and text.starts_with("error ") }
+
+// The datagram is the reply, or the page of it that the heading asks for. A page that stops short
+// ends with the heading of the very next line.
+pub spec fn is_written_as(reply: Reply, heading: Heading, datagram: [u8]) -> Bool {
+  skip = heading.page?.skip else 0
+  match reply {
+    :line(text) => datagram == "{heading}: {text}\n".bytes
+    :listing(_, cited, _) if skip > cited.size => datagram == "{heading}: {Mistake.page}\n".bytes
+    :listing(verdict, cited, revision) => any end in skip..=cited.size {
+      page = "{heading}: {verdict} ({cited.size})\n".bytes + lines_of(cited[skip..end])
+      datagram
+        == if end == cited.size {
+          page
+        } else {
+          page + "more {heading.tag}@{revision}.{end}\n".bytes
+        }
+    }
+  }
+}
+
+pub spec fn lines_of(cited: [Evidence]) -> [u8] { cited.flat_map(line_of) }
+
+pub spec fn line_of(evidence: Evidence) -> [u8] {
+  number = evidence.number
+  match evidence.observation {
+    :relation(first, :above, second) => "#{number} {first} above {second}\n".bytes
+    :relation(first, :cuts, second) => "#{number} {first} cuts {second}\n".bytes
+    :relation(first, :equals, second) => "#{number} {first} equals {second}\n".bytes
+    :find(layer, description, year) => "#{number} {layer} holds {description} from {year}\n".bytes
+  }
+}

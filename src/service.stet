@@ -6,13 +6,26 @@ import server/saved_state { Database }
 import ./dating
 import ./notebook { Notebook, Site }
 import ./order
-import ./promises { is_answer, is_error, is_report }
+import ./promises { is_answer, is_error, is_report, is_written_as }
 import ./reply { Reply }
 import ./request { Change, Heading, Mistake, Question, Request, Tag }
 import ./state { database, Full, Outcome, State }
 
 // Returns the datagram to send back, if any.
 pub fn respond(datagram: [u8], max_changes: Size) -> Text? {
+  // Whatever has a heading gets its own reply, written out under that heading.
+  claim if request.split_heading(datagram) is some((heading, body)) {
+    any reply_to(used, asked, limit) returned reply {
+      used == heading
+        and asked == body
+        and limit == max_changes
+        and result is some(text)
+        and is_written_as(reply, heading, text.bytes)
+    }
+  } else {
+    result is none and reply_to never called
+  }
+
   (heading, body) = try request.split_heading(datagram)
   reply_to(heading, body, max_changes).datagram(heading)
 }
