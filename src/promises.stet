@@ -79,7 +79,7 @@ pub spec fn is_report(reply: Reply, change: Change, outcome: Outcome, book: Note
 pub spec fn is_error(reply: Reply) -> Bool { reply is :line(text) and text.starts_with("error ") }
 
 // The datagram is the reply, or the page of it that the heading asks for. A page that stops short
-// ends with the heading of the very next line.
+// has at least one line of evidence, and ends with the heading of the very next.
 pub spec fn is_written_as(reply: Reply, heading: Heading, datagram: [u8]) -> Bool {
   skip = heading.page?.skip else 0
   match reply {
@@ -87,12 +87,11 @@ pub spec fn is_written_as(reply: Reply, heading: Heading, datagram: [u8]) -> Boo
     :listing(_, cited, _) if skip > cited.size => datagram == "{heading}: {Mistake.page}\n".bytes
     :listing(verdict, cited, revision) => any end in skip..=cited.size {
       page = "{heading}: {verdict} ({cited.size})\n".bytes + lines_of(cited[skip..end])
-      datagram
-        == if end == cited.size {
-          page
-        } else {
-          page + "more {heading.tag}@{revision}.{end}\n".bytes
-        }
+      if end == cited.size {
+        datagram == page
+      } else {
+        skip < end and datagram == page + "more {heading.tag}@{revision}.{end}\n".bytes
+      }
     }
   }
 }

@@ -26,6 +26,8 @@ pub fn respond(datagram: [u8], max_changes: Size) -> Text? {
     result is none and reply_to never called
   }
 
+  claim if result is some(text) { text.size <= 1200 }
+
   (heading, body) = try request.split_heading(datagram)
   reply_to(heading, body, max_changes).datagram(heading)
 }
