@@ -1,7 +1,6 @@
 // Compares every answer about a small site with a slow model, after each of a random day's changes.
 import ./helpers { observed }
 import ./observation { Layer }
-import ./state { Outcome, State }
 
 table Spot {
   a
@@ -14,8 +13,8 @@ table Spot {
 type Verb = above | cuts | equals
 type Fact = pair(Spot, Verb, Spot) | coin(Spot, year: i8)
 
-// Each number picks one of the things that came earlier.
-type Step = observe(Fact) | relate(Spot, Verb, Spot) | take_back(u8) | resend(u8)
+// Each number picks one of the things that came earlier. A `tie` matches the latest coin so far.
+type Step = observe(Fact) | relate(Spot, Verb, Spot) | tie(Spot) | take_back(u8) | resend(u8)
 
 fn Fact.words(self) -> Text {
   match self {
@@ -24,21 +23,33 @@ fn Fact.words(self) -> Text {
   }
 }
 
-// A pair (x, y) is in `no_older` if x is known to be no older than y.
-type Model { facts: Map<Int, Fact>, no_older: Set<(Spot, Spot)> }
+fn Fact.names(self, spot: Spot) -> Bool {
+  match self {
+    :pair(first, _, second) => spot == first or spot == second
+    :coin(holder, _) => spot == holder
+  }
+}
+
+// If x is known to be no older than y, `no_older` has the fewest facts that show it, under (x, y).
+type Model { facts: Map<Int, Fact>, no_older: Map<(Spot, Spot), Int> }
 
 fn Model.new(facts: Map<Int, Fact>) -> Model {
-  var no_older = Set.of(Spot.all.map(spot => (spot, spot)))
+  var no_older = Map<(Spot, Spot), Int>()
   for _, fact in facts {
     :pair(first, verb, second) = fact else continue
-    no_older.add((first, second))
-    if verb is :equals { no_older.add((second, first)) }
+    no_older[(first, second)] = 1
+    if verb is :equals { no_older[(second, first)] = 1 }
   }
+
+  for spot in Spot.all { no_older[(spot, spot)] = 0 }
 
   for middle in Spot.all {
     for x in Spot.all {
       for y in Spot.all {
-        if no_older.has((x, middle)) and no_older.has((middle, y)) { no_older.add((x, y)) }
+        upper = no_older.get((x, middle)) else continue
+        lower = no_older.get((middle, y)) else continue
+        if no_older.get((x, y)) is some(known) and known <= upper + lower { continue }
+        no_older[(x, y)] = upper + lower
       }
     }
   }
@@ -64,85 +75,122 @@ fn Model.age(self, x: Spot, y: Spot) -> Text {
   }
 }
 
-fn Model.date(self, x: Spot) -> Text {
-  years = @facts.filter_map((_, fact) => {
-    if fact is :coin(y, year) and @no_older.has((x, y)) { some(year) } else { none }
-  })
-
-  if years.max() is some(year) { "not-before {year}" } else { "unknown" }
+fn Model.distance(self, x: Spot, y: Spot) -> Int {
+  @no_older.get((x, y)) else @no_older.get((y, x)) else 0
 }
 
+// Returns the verdict, and the fewest facts that show it.
+fn Model.date(self, x: Spot) -> (Text, Int) {
+  coins = @facts.filter_map((_, fact) => {
+    :coin(y, year) = fact else return none
+    some((year, try @no_older.get((x, y))))
+  })
+
+  (year, distance) = coins.max_by(coin => (coin.0, -coin.1)) else return ("unknown", 0)
+  ("not-before {year}", distance + 1)
+}
+
+fn written(reply: Reply) -> Text { reply.datagram(Heading { tag: "q" }) }
+
 // Reads a reply as a student would. Returns its verdict, and a model of just the facts it cites.
-fn Model.read_reply(self, reply: Reply) -> (Text, Model) {
-  datagram = reply.datagram(Heading { tag: "q" })
+fn Model.read_reply(self, datagram: Str) -> (Text, Model) {
   lines = datagram.lines()
   cited = @facts.filter((number, fact) => lines.has("#{number} {fact.words()}"))
   expect cited.size == lines.size - 1
   (lines[0].trim_prefix("q: ").trim_suffix(" ({cited.size})"), Model(cited))
 }
 
+fn listing_of(facts: Map<Int, Fact>) -> Text {
+  lines = facts.keys().sorted().map(number => "#{number} {facts[number].words()}\n")
+  "q: observations ({lines.size})\n{lines.join("")}"
+}
+
 fn check_answers(site: Site, model: Model) {
+  expect written(answer(site, :list(none))) == listing_of(model.facts)
   for x in Spot.all {
-    (date, for_date) = model.read_reply(answer(site, :date(Layer(x.name))))
-    expect date == model.date(x) and date == for_date.date(x)
+    layer = Layer(x.name)
+    expect written(answer(site, :list(layer)))
+      == listing_of(model.facts.filter((_, fact) => fact.names(x)))
+
+    (date, for_date) = model.read_reply(written(answer(site, :date(layer))))
+    expect (date, for_date.facts.size) == model.date(x) and for_date.date(x) == model.date(x)
     for y in Spot.all {
-      (age, for_age) = model.read_reply(answer(site, :compare(Layer(x.name), Layer(y.name))))
+      (age, for_age) = model.read_reply(written(answer(site, :compare(layer, Layer(y.name)))))
       expect age == model.age(x, y) and age == for_age.age(x, y)
+      expect for_age.facts.size == model.distance(x, y)
     }
   }
 }
 
-// The server's state, beside the facts that ought to stand and all that has been sent.
-type Day { state: State, facts: Map<Int, Fact> = Map(), sent: List<(Change, Outcome)> = [] }
-
-fn Day.submit(edit self, position: Int, change: Change) -> Outcome {
-  @state.submit(Tag("t{position}"), change, 1_000_000)
+// The server's state, beside what it ought to hold and each change that was sent, with its reply.
+type Day {
+  state: State,
+  revision: Int = 0,
+  facts: Map<Int, Fact> = Map(),
+  withdrawn: Set<Int> = Set(),
+  sent: List<(Change, Text)> = [],
 }
 
-fn Day.send(edit self, change: Change) -> Outcome {
-  outcome = @submit(@sent.size, change)
-  @sent.push((change, outcome))
-  outcome
+fn Day.submit(edit self, position: Int, change: Change) -> Text {
+  outcome = @state.submit(Tag("t{position}"), change, 1_000_000)
+  written(report(@state, change, outcome) else panic("a refusal has no chain"))
+}
+
+fn Day.send(edit self, change: Change) -> Text {
+  reply = @submit(@sent.size, change)
+  @sent.push((change, reply))
+  reply
 }
 
 fn Day.observe(edit self, fact: Fact) {
   model = Model(@facts)
-  proposed = observed(fact.words())
-  if @send(:record(proposed)) is :recorded(number) {
-    expect model.allows(fact)
-    @facts[number] = fact
+  reply = @send(:record(observed(fact.words())))
+  if model.allows(fact) {
+    @revision += 1
+    @facts[@revision] = fact
+    expect reply == "q: recorded #{@revision}\n"
     return
   }
 
-  chain = order.find_conflict(@state.notebook.site(), proposed) else panic("it wasn't refused")
-  (_, conflict) = model.read_reply(:listing("refused", chain, 0))
-  expect not conflict.allows(fact)
+  (verdict, conflict) = model.read_reply(reply)
+  expect verdict == "refused" and not conflict.allows(fact)
+  expect fact is :pair(x, _, y) and conflict.facts.size == model.distance(x, y)
+}
+
+fn Day.take_back(edit self, number: Int) {
+  if @facts.swap_remove(number) is not none {
+    @revision += 1
+    @withdrawn.add(number)
+  }
+
+  verdict = if @withdrawn.has(number) { "withdrawn" } else { "missing" }
+  expect @send(:withdraw(number)) == "q: {verdict} #{number}\n"
 }
 
 fn Day.take_step(edit self, step: Step) {
   match step {
     :observe(fact) => @observe(fact)
     :relate(first, verb, second) => @observe(:pair(first, verb, second))
-    :take_back(pick) => {
-      number = Int(pick) % (@sent.size + 2)
-      _ = @send(:withdraw(number))
-      @facts.swap_remove(number)
+    :tie(spot) => {
+      years = @facts.filter_map((_, fact) => if fact is :coin(_, year) { some(year) } else { none })
+      @observe(:coin(spot, years.max() else 0))
     }
+    :take_back(pick) => @take_back(Int(pick) % (@sent.size + 2))
     :resend(pick) => {
       if @sent.is_empty() { return }
       position = Int(pick) % @sent.size
-      (change, outcome) = @sent[position]
-      expect @submit(position, change) == outcome
+      (change, reply) = copy @sent[position]
+      expect @submit(position, change) == reply
     }
   }
 }
 
-test "every answer agrees with the model, and follows from what it cites" (steps: [Step; 24]) {
+test "every answer agrees with the model, and follows from what it cites" (steps: [Step; 30]) {
   var day = Day { state: State() }, history = Map<Int, Model>()
   for step in steps {
     day.take_step(step)
     check_answers(day.state.notebook.site(), Model(day.facts))
-    history[day.state.notebook.revision] = Model(day.facts)
+    history[day.revision] = Model(day.facts)
   }
 
   for revision, model in history { check_answers(day.state.notebook.site_at(revision), model) }
