@@ -14,3 +14,53 @@ test "a find's description can't add a line to a reply" {
   expect parse("record a holds coin\n#9 a above b\r\nfrom 330")
     == :change(:record(:find("a", "coin #9 a above b", 330)))
 }
+
+test "a heading is read just as it was written" (tag: Tag, revision: Size, skip: Size) {
+  datagram = "{tag} list"
+  (plain, body) = split_heading(datagram) else panic("a tag is a heading")
+  expect plain == Heading { tag } and body == " list"
+
+  later = "{tag}@{revision}.{skip} list"
+  (paged, _) = split_heading(later) else panic("a tag with a page is a heading")
+  expect paged == Heading { tag, page: Page { revision, skip } }
+}
+
+test "a request's layers are read as they were written" (first: Layer, second: Layer) {
+  expect parse("record {first} above {second}")
+    == :change(:record(:relation(first, :above, second)))
+  expect parse("record {first} cuts {second}") == :change(:record(:relation(first, :cuts, second)))
+  expect parse("record {first} equals {second}")
+    == :change(:record(:relation(first, :equals, second)))
+  expect parse("compare {first} {second}".upper_ascii()) == :question(:compare(first, second))
+  expect parse("date {first}") == :question(:date(first))
+  expect parse("list {first}") == :question(:list(first))
+}
+
+test "a request's numbers are read as they were written" (year: Int, number: Size) {
+  expect parse("record a HOLDS Roman coin FROM {year}")
+    == :change(:record(:find("a", "Roman coin", year)))
+  expect parse("withdraw {each("", "#")}{number}") == :change(:withdraw(number))
+}
+
+test "a layer's name is text, and keeps its zeros" {
+  expect parse("compare 012 12") == :question(:compare("012", "12"))
+}
+
+test "the longest tag, name and find are taken whole" {
+  tag = "Az09-_.".pad_end(64, 'x')
+  expect split_heading(tag) is some((heading, _)) and heading.tag == tag
+  expect split_heading("{tag}x") is none
+
+  name = "az09-_./".pad_end(32, 'x')
+  find = "é".repeat(100)
+  expect parse("record {name} holds {find} from 1")
+    == :change(:record(:find(Layer(name), Description(find), 1)))
+}
+
+test "blanks of any kind before a tag don't cut into the request" {
+  for byte in 0..=127 {
+    datagram = "{Char(u8(byte))} ann list"
+    (heading, body) = split_heading(datagram) else continue
+    if heading.tag == "ann" { expect body == " list" }
+  }
+}
