@@ -413,10 +413,14 @@ test "a runaway tablet doesn't use up another address's rate" {
   })
 }
 
-// Waits for a fresh allowance, and then asks 30 questions at once.
-fn answers_to_a_burst() -> Int {
+// Waits for a fresh allowance, and then asks the questions all at once.
+fn answers_to_a_burst(questions: Int = 30) -> Int {
   wait(2s)
-  tasks.map_index(30, i => send("q date x", tablet: "port-{i}")).count(reply => reply != "")
+  tasks.map_index(questions, i => send("q date x", tablet: "port-{i}")).count(reply => reply != "")
+}
+
+test "an address gets 100 answers at once by default" {
+  with_server(() => { expect answers_to_a_burst(110) == 100 })
 }
 
 test "an address gets half as many answers once the site has 2,000 changes" {
@@ -429,6 +433,8 @@ test "an address gets half as many answers once the site has 2,000 changes" {
     expect answers_to_a_burst() == 10
     start([])
     expect answers_to_a_burst() == 10
+    start(["--rate", "1", "--listen", "127.0.0.1:8090"])
+    expect answers_to_a_burst() == 1
   })
 }
 
