@@ -33,12 +33,16 @@ pub fn respond(datagram: [u8], max_changes: Size) -> Text? {
 }
 
 fn reply_to(heading: Heading, body: [u8], max_changes: Size) -> Reply {
+  claim if request.parse(body) fails _ { is_error(result) }
+
   // A question is answered from the saved site, at its page's revision if it has one.
   claim if request.parse(body) returns :question(question) {
     any Database<State>.state(_) returned saved {
       revision = heading.page?.revision else saved.notebook.revision
       if revision <= saved.notebook.revision {
         is_answer(result, question, saved.notebook.site_at(revision))
+      } else {
+        is_error(result)
       }
     }
   }
