@@ -16,24 +16,6 @@ pub proof fn removal_is_consistent(before: Site, after: Site) {
   }
 }
 
-// A site that has all of another's observations has all of its order too.
-pub proof fn order_is_kept(fewer: Site, more: Site) {
-  require every evidence: Evidence {
-    if fewer.stands(evidence) { more.stands(evidence) }
-  }
-
-  claim every top: Layer, bottom: Layer {
-    (if is_no_older(fewer, top, bottom) { is_no_older(more, top, bottom) })
-      and if is_younger(fewer, top, bottom) { is_younger(more, top, bottom) }
-  }
-
-  prove every top: Layer, bottom: Layer, trail: Trail {
-    if is_chain(fewer, trail.links, top, bottom) { is_chain(more, trail.links, top, bottom) }
-  } by {
-    chain_stood_before(more, fewer, trail.links, top, bottom)
-  }
-}
-
 proof fn chain_stood_before(
   before: Site,
   after: Site,

@@ -20,9 +20,5 @@ proof fn next_revision_is_valid(before: State, after: State) {
     if has_grounds(before.notebook, change, outcome) {
       has_grounds(after.notebook, change, outcome)
     }
-  } by {
-    if outcome is :refused(revision) {
-      order.order_is_kept(before.notebook.site_at(revision), after.notebook.site_at(revision))
-    }
   }
 }
