@@ -77,7 +77,7 @@ fn reply_to(heading: Heading, body: [u8], max_changes: Size) -> Reply {
       and identical(saved.value, state)
   }
 
-  claim after Database.change returned _ { report returned some(result) }
+  claim after Database.change returned _ { Database.state called and report returned some(result) }
 
   parsed = request.parse(body) catch mistake { return :line("{mistake}") }
   if heading.page is some(page) {
