@@ -20,6 +20,7 @@
 - The same observation under two tags is two pieces of evidence, and each has to be withdrawn.
 - A reply gives one chain, with the fewest observations. Of several finds from the latest year, it names the nearest. So after a conflicting chain is withdrawn, another may still refuse the observation.
 - A refusal is final for its tag. To try again after a withdrawal, use a new one.
-- Only a change that was decided uses up its tag. A question or a mistake doesn't. Capitals do matter in a tag.
+- Only a change that was decided uses up its tag. A question, a mistake or a change that got `full` doesn't. Capitals do matter in a tag.
 - Observations' numbers are never reused, and skip one at each withdrawal. `withdraw` takes `3` or `#3`, and says `withdrawn` if it already was.
-- A server that's at `--max-changes` still answers questions and repeats, and still withdraws a standing observation.
+- A list is in the order of its observations' numbers.
+- Every decided change counts toward `--max-changes`, even a withdrawal that removed nothing. A server that's at the limit still answers questions and repeats, and still withdraws a standing observation.

@@ -68,20 +68,36 @@ COUNT observations follow, one on each line. A chain runs from the younger layer
 
 ## What's proved
 
-These are about the functions that decide, and assume that the store's tables work as documented.
+The proofs begin once a request's words have been read, and go on to the bytes that are handed to the socket.
 
-- No change leaves a layer older than itself. An observation is refused as a contradiction exactly when it would, and the chain that's found does contradict it.
+**What's saved**
+- No change leaves a layer older than itself. An observation is refused as a contradiction exactly when it would.
+- An accepted observation gets a number that has never been used. A withdrawal removes that observation and no other. It's answered `missing` exactly when there never was one, and then the site is unchanged.
+- A change is made as it was read, under its own tag. A repeat changes nothing and has the first one's outcome, and a different change under that tag is turned down. A question, a mistake or a later page makes no change.
+- A new change is decided if there's room under `--max-changes`, which counts every decided change. With no room, only the withdrawal of a standing observation is.
+- No change alters a saved outcome, or the earlier states that pages and refusals are read from.
+
+**What the student reads**
 - Each `older`, `younger` or `same` has an unbroken chain of standing observations that says so. The answer is `unknown` only if there's no chain either way.
-- A layer's date is that of the latest find in it, level with it or beneath it, and the chain leads to that find. With no such find it has no date.
+- A layer's date is that of the latest find in it, level with it or beneath it, and the chain leads to that find. With no such find it's `unknown`.
+- A `list` has all of the standing observations that were asked for, and no others.
+- A change gets an error unless the store says that it's saved, and then gets its outcome. A refusal's chain stood when it was decided, and does contradict it. Such a chain is found again for any saved refusal, whatever has changed since.
+- A reply is at most 1,200 bytes, and goes only to the sender. A page that stops short has at least one observation, and its `more` line names the same revision and the very next observation. A later page of a question is answered from the revision that it names.
 - If what the students recorded is true, so is every order and date that they're given, and no true observation is called a contradiction.
-- A withdrawal removes that observation and no other. No change alters the earlier states that pages are read from.
-- A change that's repeated under its tag changes nothing, and has the first one's outcome.
+
+**Where the proofs stop**
+- They assume that the store works as documented, and that only this program has written its data. In particular, once the store has confirmed a change it has to show it. A refusal relies on that, and is checked at run time: if its chain weren't found, that request would panic and get no reply.
+- They're about requests that finish, and don't say that a reply is sent.
+- The claims use the code's own way of reading a request, and of writing the tag that begins a reply. They don't say which error a mistake gets.
 
 ## What's only tested
 
-- Reading requests, passing each to the right function, and writing replies and their pages. Answers are compared with a slow model on random sites.
-- That confirmed changes survive crashes, power cuts and a failing disk, and that tablets can send at the same time.
-- That searches end and give the shortest chain, the choice between `withdrawn` and `missing`, `list`, and the two limits.
+- Reading requests, tags and `more` words, writing the tag that begins a reply, and the errors' codes.
+- That searches end, that a chain has the fewest observations, that the nearest of the latest finds is named, and that a list is in order with nothing twice. These, and each change's reply, are compared with a slow model on random sites.
+- That the pages of one reply come from the same chain, that a refusal's later pages can be had, and that a repeated refusal names the same chain as the first.
+- That confirmed changes and refusals survive crashes, power cuts and a failing disk, and that tablets can send at the same time.
+- The flags and their defaults, and raising `--max-changes` at a restart.
+- That each address has its own rate, and that datagrams weigh more on a large site.
 - The built server on one sequence of nearly 100,000 layers. A request takes time in proportion to what lies beneath its layers, which there was up to a quarter of a second. Other requests wait meanwhile.
 
 ## The code
@@ -93,4 +109,4 @@ These are about the functions that decide, and assume that the store's tables wo
 | state | What's saved, and deciding each change once |
 | observation, notebook | The observations, and the site as it was at any revision |
 | descent, order, dating | The search, and the orders and dates that come from it |
-| meaning, proofs/ | The terms that the claims use, and lemmas |
+| meaning, promises, proofs/ | The terms that the claims use, what each request has to be told, and lemmas |
