@@ -15,6 +15,39 @@ test "a find's description can't add a line to a reply" {
     == :change(:record(:find("a", "coin #9 a above b", 330)))
 }
 
+// Every kind of request, without its tag.
+fn requests_about(first: Layer, second: Layer, year: Int) -> List<Text> {
+  [
+    "record {first} above {second}",
+    "record {first} holds coin from {year}",
+    "withdraw 1",
+    "compare {first} {second}",
+    "date {first}",
+    "list {first}",
+    "list",
+  ]
+}
+
+test "no request is made up of parts of two lines" (first: Layer, second: Layer, year: Int) {
+  requests = requests_about(first, second, year)
+  for line_break in ["\n", "\r\n", "\r"] {
+    for whole in requests {
+      (_, body) = split_heading("{line_break}a {whole}{line_break}") else panic("`a` is a tag")
+      _ = parse(body)
+
+      // The first line may be cut short at any word, and the second may lack its tag.
+      words = whole.words().list()
+      for kept in 0..=words.size {
+        for next in requests + requests.map(request => "b {request}") {
+          datagram = "a {words[..kept].join(" ")}{line_break}{next}"
+          (_, lines) = split_heading(datagram) else panic("`a` is a tag")
+          expect parse(lines) fails _
+        }
+      }
+    }
+  }
+}
+
 test "a heading is read just as it was written" (tag: Tag, revision: Size, skip: Size) {
   datagram = "{tag} list"
   (plain, body) = split_heading(datagram) else panic("a tag is a heading")
