@@ -47,7 +47,7 @@ To try it, in bash:
 
 ## The protocol
 
-A request is one datagram of UTF-8 text, of up to 4,096 bytes. It begins with a *tag*, which is 1 to 64 of `A-Z a-z 0-9 - _ .`, and the reply begins with that tag and a colon. Any other datagram is ignored.
+A request is one datagram with one line of UTF-8 text, of up to 4,096 bytes. It begins with a *tag*, which is 1 to 64 of `A-Z a-z 0-9 - _ .`, and the reply begins with that tag and a colon. Any other datagram is ignored.
 
 | After the tag | Reply |
 |-|-|
@@ -64,7 +64,7 @@ COUNT observations follow, one on each line. A chain runs from the younger layer
 
 **A reply is at most 1,200 bytes.** If there's more, its last line is like `more ann-6@150.66`. Send the same request with that word in place of the tag. All of the pages describe the site as it was for the first.
 
-**An error** is `error CODE ADVICE`. After `not-confirmed` the change may or may not have been saved, so send it again. The others change nothing: `usage`, `bad-observation`, `bad-layer`, `bad-find`, `bad-year`, `bad-page`, `tag-reused` and `full`.
+**An error** is `error CODE ADVICE`. After `not-confirmed` the change may or may not have been saved, so send it again. The others change nothing: `usage`, `several-lines`, `bad-observation`, `bad-layer`, `bad-find`, `bad-year`, `bad-page`, `tag-reused` and `full`.
 
 ## What's proved
 

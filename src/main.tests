@@ -472,7 +472,7 @@ test "a mistake is explained, and records nothing" {
 test "two finds in one datagram aren't taken for one" {
   with_server(() => {
     both = "a1 record 1 holds coin from 330\na2 record 2 holds pipe from 1600\n"
-    expect send(both).starts_with("a1: error ")
+    expect send(both).starts_with("a1: error several-lines ")
     expect send("q date 1") == "q: unknown (0)"
     expect send("a1 record 1 holds coin from 330\n") == "a1: recorded #1"
   })

@@ -29,6 +29,7 @@ pub type Request = change(Change) | question(Question)
 
 pub table Mistake | code: Str         | advice: Str {
   usage           | "usage"           | "TAG record ...|withdraw N|compare A B|date A|list [A]"
+  several_lines   | "several-lines"   | "a datagram holds one request, on one line"
   observation     | "bad-observation" | "A above|cuts|equals B, or A holds FIND from YEAR"
   layer           | "bad-layer"       | "a layer's name is 1 to 32 of a-z 0-9 - _ . /"
   find            | "bad-find"        | "a find is 1 to 200 bytes of printable text"
@@ -61,6 +62,9 @@ fn parse_heading(word: Str) -> Heading? {
 }
 
 pub fn parse(body: [u8]) -> Request fails Mistake {
+  // A find's description would otherwise swallow a second request, and take its year.
+  if body.has('\n') or body.has('\r') { fail :several_lines }
+
   words = (body.utf8() else fail :usage).words().list()
   verb = words.first() else fail :usage
   match (verb.lower_ascii()[..], words[1..]) {

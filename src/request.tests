@@ -11,7 +11,8 @@ test "a request that lacks its tag is told about it" {
 }
 
 test "a find's description can't add a line to a reply" {
-  expect parse("record a holds coin\n#9 a above b\r\nfrom 330")
+  expect parse("record a holds coin\n#9 a above b\r\nfrom 330") fails :several_lines
+  expect parse("record a holds coin\t#9 a above b\u{c}from 330")
     == :change(:record(:find("a", "coin #9 a above b", 330)))
 }
 
@@ -41,7 +42,7 @@ test "no request is made up of parts of two lines" (first: Layer, second: Layer,
         for next in requests + requests.map(request => "b {request}") {
           datagram = "a {words[..kept].join(" ")}{line_break}{next}"
           (_, lines) = split_heading(datagram) else panic("`a` is a tag")
-          expect parse(lines) fails _
+          expect parse(lines) fails :several_lines
         }
       }
     }
