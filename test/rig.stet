@@ -1,0 +1,39 @@
+// Starts the built server and talks to it, for the scripts in this folder.
+import exec
+import net
+import tasks
+
+// No address is held back by this, so that a site can be filled quickly.
+pub const no_limits: List<Text> = ["--rate", "1000000000"]
+
+pub fn start_server(port: net.Port, flags: List<Text>) -> exec.Child {
+  program = Env.get("PROGRAM") else panic("PROGRAM isn't set")
+  command = exec.any_program(program, flags + ["--listen", "127.0.0.1:{port}"])
+  :started(server) = exec.start(command, exec.Start { output: :pipe, error: :inherit })
+    else panic("the server didn't start")
+  if Exec.stream(server, :output)?.next() is none { panic("the server didn't listen") }
+  server
+}
+
+pub fn send(socket: net.Socket, request: Str) {
+  if Udp.write(socket, request) is not :sent { panic("a request wasn't sent") }
+}
+
+pub fn receive(socket: net.Socket) -> Text {
+  var bytes = List<u8>()
+  received = tasks.limit_waits(30s, () => Udp.receive(socket, edit bytes, 1200))
+  if received is not :ok(_, _) { panic("no reply of up to 1,200 bytes came") }
+  bytes.utf8_lossy()
+}
+
+// Records a sequence of layers from 0 down to `depth`. It sends 50 observations at a time, so that
+// they can share a sync of the disk.
+pub fn dig(socket: net.Socket, depth: Size) {
+  for first in 0..depth by 50 {
+    end = min(first + 50, depth)
+    for i in first..end { send(socket, "r{i} record {i} above {i + 1}") }
+    for _ in first..end {
+      if not receive(socket).contains(": recorded #") { panic("an observation wasn't recorded") }
+    }
+  }
+}
