@@ -9,6 +9,16 @@ import ./rig { dig, no_limits, receive, send, start_server }
 // One address may have half of the time. The rest is for its first burst, and for dropping a flood.
 const max_busy_percent = 80
 
+// One for each place where the server searches: for a question, for a later page, while it decides
+// a change, and to word a refusal, whether that's new or repeated.
+const searching_requests: List<Text> = [
+  "q date turf",
+  "q@1001.500 compare 1000 turf",
+  "a# record spoil-# above turf",
+  "b# record 0 equals turf",
+  "c record 1000 above turf",
+]
+
 // Saves a sequence of layers in a folder of its own, and returns the flag that names that.
 fn dig_site(port: net.Port, socket: net.Socket, depth: Size) -> List<Text> {
   folder: List<Text> = ["--data", "site-{depth}"]
@@ -56,4 +66,10 @@ fn main() {
   if not leaves_time(port, large_site, "x# record 0 equals turf", 15s) {
     panic("at the default rate, one address took too much of the server's time")
   }
+
+  // With no rate to speak of, any request takes longer than the rate allows for, as it would on a
+  // slower machine or a larger site.
+  flags = dig_site(port, socket, 1_000) + ["--rate", "1000000000"]
+  greedy = searching_requests.filter(request => not leaves_time(port, flags, request, 5s))
+  if not greedy.is_empty() { panic("one address took too much of the server's time") }
 }
