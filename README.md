@@ -13,6 +13,7 @@ A UDP server for a dig. Students record which layers lie above, cut or equal one
 | `--data DIR` | `data` | Where the observations are saved |
 | `--max-changes N` | 100,000 | How many changes to keep, counting refused ones. It can be raised at a restart |
 | `--rate N` | 100 | How many datagrams a second to take from one address. The rest are dropped. Each counts once more for every 2,000 observations and withdrawals, as searches get longer |
+| `--share PERCENT` | 50 | How much of the server's time one address may take. Once it's more than a second ahead of that, its datagrams are dropped for a while |
 
 To try it, in bash:
 
@@ -98,6 +99,7 @@ The proofs begin once a request's words have been read, and go on to the bytes t
 - That confirmed changes and refusals survive crashes, power cuts and a failing disk, and that tablets can send at the same time.
 - The flags and their defaults, and raising `--max-changes` at a restart.
 - That each address has its own rate, and that datagrams weigh more on a large site.
+- That an address which floods the server gets only its share of the time, and isn't charged for a slow disk.
 - The built server on one sequence of nearly 100,000 layers. A request takes time in proportion to what lies beneath its layers, which there was up to a quarter of a second. Other requests wait meanwhile.
 
 ## The code
@@ -105,6 +107,7 @@ The proofs begin once a request's words have been read, and go on to the bytes t
 | In src/ | Job |
 |-|-|
 | main, service | The socket, and carrying out a request |
+| share | Each address's share of the server's time |
 | request, reply | The protocol's text |
 | state | What's saved, and deciding each change once |
 | observation, notebook | The observations, and the site as it was at any revision |

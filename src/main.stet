@@ -1,4 +1,4 @@
-// layers --listen HOST:PORT [--data DIR] [--max-changes N] [--rate N]
+// layers --listen HOST:PORT [--data DIR] [--max-changes N] [--rate N] [--share PERCENT]
 //
 // A UDP server that keeps the order of an excavation's layers. README.md describes the protocol.
 import cli
@@ -9,6 +9,7 @@ import tasks
 import server/rate
 import server/saved_state
 import ./service
+import ./share { Ledger, Percent, Shares }
 import ./state { database }
 
 // Far more than the longest valid request. A larger datagram is dropped.
@@ -17,8 +18,8 @@ const max_request_size = 4096
 // Further datagrams wait in the socket's buffer.
 const max_open_requests = 64
 
-// A search of this many observations takes about 4 ms, so at the default rate one address can't
-// take half of the server's time.
+// A search of this many observations takes a few milliseconds. Time is only charged to an address's
+// share afterward, so this limits how much work it can queue up before then.
 const changes_per_weight = 2_000
 
 type PerSecond = Int where 1 <= it <= 1_000_000_000
@@ -28,6 +29,7 @@ data Options is cli.Cli {
   data: cli.File?,              // the folder that holds the observations (data by default)
   max_changes: Size = 100_000,  // how many changes to keep, counting refused ones
   rate: PerSecond = 100,        // how many datagrams a second to take from one address
+  share: Percent = 50,          // what percentage of the server's time one address may take
 }
 
 data Datagram { sender: net.Peer, bytes: List<u8> }
@@ -41,19 +43,18 @@ fn receive(socket: net.Socket) -> tasks.Next<Datagram> {
   }
 }
 
-// How many datagrams one counts as, since it may cause a search of the whole site. One a second
-// always gets through.
+// How many datagrams one counts as, since it may cause a search of the whole site. The rate always
+// lets one a second through.
 fn weight(changes: Int, per_second: PerSecond) -> Int {
   min(1 + changes / changes_per_weight, per_second)
 }
 
 // This holds off a runaway tablet. It also bounds what's sent to an address that someone has
 // forged, so a datagram that's over the limit gets no reply.
-fn is_within_rate(sender: net.Peer, per_second: PerSecond) -> Bool {
-  endpoint = sender.endpoint() else panic("a UDP sender has an address")
+fn is_within_rate(address: Str, per_second: PerSecond) -> Bool {
   rate.spend(
     rate.Rate { name: "datagrams", n: per_second, burst: per_second },
-    "{endpoint.address}",
+    address,
     weight(database.state().notebook.revision, per_second),
   )
 }
@@ -62,12 +63,24 @@ fn handle(socket: net.Socket, datagram: Datagram, options: Options) {
   // All that's sent is the reply to this datagram, and only to its sender.
   claim before Udp.reply(_, recipient, bytes) {
     recipient == datagram.sender
-      and last service.respond(datagram.bytes, options.max_changes) returned some(text)
+      and last service.respond(datagram.bytes, options.max_changes, _) returned some(text)
       and bytes == text.bytes
   }
 
-  if not is_within_rate(datagram.sender, options.rate) { return }
-  reply = service.respond(datagram.bytes, options.max_changes) else return
+  // No request gets around the shares.
+  claim before service.respond { last Shares.allows returned true }
+  claim after service.respond returned _ { Shares.charge called }
+
+  endpoint = datagram.sender.endpoint() else panic("a UDP sender has an address")
+  address = "{endpoint.address}"
+  began = Clock.monotonic()
+  if not Shares.allows(address, began) or not is_within_rate(address, options.rate) { return }
+
+  var waited = 0s
+  response = service.respond(datagram.bytes, options.max_changes, edit waited)
+  now = Clock.monotonic()
+  Shares.charge(address, now - began - waited, now)
+  reply = response else return
 
   // A reply that can't be sent is like one that the radio loses, and the tablet will ask again.
   _ = Udp.reply(socket, datagram.sender, reply)
@@ -96,7 +109,7 @@ fn main() {
   system.private_file_modes()
   options = cli.read<Options>("layers")
   folder: Path = options.data?.path() else "data"
-  with saved_state.Store = database.open_in(folder) {
+  with saved_state.Store = database.open_in(folder), Shares = Ledger(options.share) {
     was_told_to_stop = database.upkeep().run(() => serve(options))
     if not was_told_to_stop {
       Log.line("the socket failed")

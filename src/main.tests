@@ -438,6 +438,13 @@ test "an address gets half as many answers once the site has 2,000 changes" {
   })
 }
 
+test "waiting for a slow disk doesn't use up an address's share of the time" {
+  with_flags(["--share", "1"], () => {
+    set_disk_fault(:slow(1s))
+    record_all(List.filled_by(10, i => "{i} above {i + 1}"))
+  })
+}
+
 test "a datagram weighs more on a larger site, but never too much to get through" {
   expect weight(1_999, 100) == 1 and weight(100_000, 100) == 51
   expect weight(1_000_000, 100) == 100

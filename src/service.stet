@@ -11,11 +11,12 @@ import ./reply { Reply }
 import ./request { Change, Heading, Mistake, Question, Request, Tag }
 import ./state { database, Full, Outcome, State }
 
-// Returns the datagram to send back, if any.
-pub fn respond(datagram: [u8], max_changes: Size) -> Text? {
+// Returns the datagram to send back, if any. It adds to `waited` the time that it spent waiting for
+// the disk or for other changes, which isn't work that the sender caused.
+pub fn respond(datagram: [u8], max_changes: Size, edit waited: Duration) -> Text? {
   // Whatever has a heading gets its own reply, written out under that heading.
   claim if request.split_heading(datagram) is some((heading, body)) {
-    any reply_to(used, asked, limit) returned reply {
+    any reply_to(used, asked, limit, _) returned reply {
       used == heading
         and asked == body
         and limit == max_changes
@@ -29,10 +30,10 @@ pub fn respond(datagram: [u8], max_changes: Size) -> Text? {
   claim if result is some(text) { text.size <= 1200 }
 
   (heading, body) = try request.split_heading(datagram)
-  reply_to(heading, body, max_changes).datagram(heading)
+  reply_to(heading, body, max_changes, edit waited).datagram(heading)
 }
 
-fn reply_to(heading: Heading, body: [u8], max_changes: Size) -> Reply {
+fn reply_to(heading: Heading, body: [u8], max_changes: Size, edit waited: Duration) -> Reply {
   claim if request.parse(body) fails _ { is_error(result) }
 
   // A question is answered from the saved site, at its page's revision if it has one.
@@ -70,7 +71,7 @@ fn reply_to(heading: Heading, body: [u8], max_changes: Size) -> Reply {
 
   // Once it's saved, the reply is the report of what was decided.
   claim before report(state, change, outcome) {
-    Database<State>.change<Outcome> returned outcome
+    (any Database<State>.change<Decision> returned decision { decision.outcome == outcome })
       and request.parse(body) returns :change(asked)
       and change == asked
       and last Database<State>.state returned saved
@@ -86,7 +87,7 @@ fn reply_to(heading: Heading, body: [u8], max_changes: Size) -> Reply {
   }
 
   match parsed {
-    :change(change) => make_change(heading.tag, change, max_changes)
+    :change(change) => make_change(heading.tag, change, max_changes, edit waited)
     :question(question) => answer(database.state().notebook.site(), question)
   }
 }
@@ -105,12 +106,18 @@ fn answer_again(book: Notebook, asked: Request, revision: Int) -> Reply? {
   }
 }
 
-fn make_change(tag: Tag, change: Change, max_changes: Size) -> Reply {
-  outcome = database.change(rules.no_caller(), (state, _) => {
-    claim if succeeds { state.has_receipt(tag, change, result) }
+data Decision { outcome: Outcome, took: Duration }
 
-    state.submit(tag, change, max_changes)
+fn make_change(tag: Tag, change: Change, max_changes: Size, edit waited: Duration) -> Reply {
+  queued_at = Clock.monotonic()
+  decision = database.change(rules.no_caller(), (state, _) => {
+    claim if succeeds { state.has_receipt(tag, change, result.outcome) }
+
+    began = Clock.monotonic()
+    outcome = state.submit(tag, change, max_changes)
+    Decision { outcome, took: Clock.monotonic() - began }
   }) catch e {
+    waited += Clock.monotonic() - queued_at
     match e {
       Mistake(mistake) => return :line("{mistake}")
       Full(_) => return :line("error full the server needs a larger --max-changes")
@@ -121,7 +128,9 @@ fn make_change(tag: Tag, change: Change, max_changes: Size) -> Reply {
     }
   }
 
-  report(database.state(), change, outcome) else panic("the store shows the receipt that it saved")
+  waited += Clock.monotonic() - queued_at - decision.took
+  report(database.state(), change, decision.outcome)
+    else panic("the store shows the receipt that it saved")
 }
 
 // Puts an outcome into words. Returns none for a refusal that has no conflicting chain.

@@ -4,7 +4,7 @@ import net
 import tasks
 
 // No address is held back by this, so that a site can be filled quickly.
-pub const no_limits: List<Text> = ["--rate", "1000000000"]
+pub const no_limits: List<Text> = ["--rate", "1000000000", "--share", "100"]
 
 pub fn start_server(port: net.Port, flags: List<Text>) -> exec.Child {
   program = Env.get("PROGRAM") else panic("PROGRAM isn't set")

@@ -1,0 +1,28 @@
+// Keeps each address to its share of the server's time. The rate can't do that alone, since it only
+// guesses how long a request will take, and its allowance refills while a slow one runs.
+
+pub type Percent = Int where 1 <= it <= 100
+
+// How far an address may run ahead of its share, so that a few slow requests in a row are answered.
+const max_lead = 1s
+
+pub shared port Shares = Ledger { allows, charge }
+
+// `even_at` is when an address's share will have covered the work that was done for it.
+pub type Ledger { share: Percent, even_at: Map<Text, MonotonicTime> = Map() }
+
+pub fn Ledger.new(share: Percent) -> Ledger { Ledger { share } }
+
+pub fn Ledger.allows(self, address: Str, now: MonotonicTime) -> Bool {
+  even_at = @even_at.get(address) else return true
+  even_at <= now + max_lead
+}
+
+// Counts work that has just ended.
+pub fn Ledger.charge(edit self, address: Str, worked: Duration, now: MonotonicTime) {
+  began = now - worked
+  @even_at[address] = max(@even_at.get(address) else began, began) + worked * 100 / @share
+
+  // Only addresses that are ahead are kept, so forged ones can't fill the memory.
+  @even_at.retain((_, even_at) => even_at > now)
+}
