@@ -3,6 +3,9 @@
 ## Open questions
 - **Who may withdraw an observation?** The spec names no accounts, so anyone on the trench radio may record or withdraw anything.
 - **Can a date be a latest year too?** The spec only has the coin, which gives an earliest year. So dates move only toward younger layers, never order two layers, and can't conflict.
+- **Should a doubtful find be turned down?** Any year is taken, so a slip like `from 3300` dates every layer above it until it's withdrawn. Only the last `from` gives the year, so `coin from 330 and pot from 100` is one find from 100. Turning down future years, or a description with `from NUMBER` in it, would catch both, but also `sherd from 2 pots from 100`.
+- **Should each tablet have its own limit on changes?** `--max-changes` is shared, and counts refusals and `missing`. So one faulty tablet that keeps making up tags can fill the default in 17 minutes, and nobody can record until it's raised. A limit for each address would prevent that, but not if all tablets come through one gateway.
+- **Should questions be answered while the disk hangs?** They are until 64 changes or repeats are waiting for it, and then nothing is. The alternative is to drop further changes and keep some room for questions.
 
 ## Rules that must always hold
 1. No layer is ever older than itself. An observation that would make it so is refused with the chain that it contradicts, and no other is called a contradiction.
@@ -22,5 +25,6 @@
 - A refusal is final for its tag. To try again after a withdrawal, use a new one.
 - Only a change that was decided uses up its tag. A question, a mistake or a change that got `full` doesn't. Capitals do matter in a tag.
 - Observations' numbers are never reused, and skip one at each withdrawal. `withdraw` takes `3` or `#3`, and says `withdrawn` if it already was.
+- Line breaks before and after a request are ignored. One inside it, even in a find's description, gets `several-lines`.
 - A list is in the order of its observations' numbers.
 - Every decided change counts toward `--max-changes`, even a withdrawal that removed nothing. A server that's at the limit still answers questions and repeats, and still withdraws a standing observation.

@@ -10,7 +10,7 @@ A UDP server for a dig. Students record which layers lie above, cut or equal one
 | Flag | Default | Meaning |
 |-|-|-|
 | `--listen HOST:PORT` | | Where to listen. There's no sign-in or encryption, so keep it to the dig's own network |
-| `--data DIR` | `data` | Where the observations are saved |
+| `--data DIR` | `data` | Where the observations are saved. Nothing backs it up (`stet doc BACKUPS`), and a copy that was cut short opens without its later changes |
 | `--max-changes N` | 100,000 | How many changes to keep, counting refused ones. It can be raised at a restart |
 | `--rate N` | 100 | How many datagrams a second to take from one address. The rest are dropped. Each counts once more for every 2,000 observations and withdrawals, as searches get longer |
 | `--share PERCENT` | 50 | How much of the server's time one address may take. Once it's more than a second ahead of that, its datagrams are dropped for a while |
@@ -61,7 +61,7 @@ A request is one datagram with one line of UTF-8 text, of up to 4,096 bytes. It 
 
 COUNT observations follow, one on each line. A chain runs from the younger layer to the older. A layer's name is 1 to 32 of `a-z 0-9 - _ . /`, and capitals make no difference. FIND is up to 200 bytes of text. YEAR is the earliest in which it could have been made, and is negative for BC.
 
-**If no reply comes, send the same datagram again.** Give each `record` or `withdraw` a tag that has never been used, such as the tablet's name and a counter. It's then carried out once, however often or late it arrives, and every copy gets the first reply. If the order of two requests matters, wait for the first one's reply.
+**If no reply comes, send the same datagram again.** Give each `record` or `withdraw` a tag that has never been used, such as the tablet's name and a counter. It's then carried out once, however often or late it arrives, and every copy gets the first reply. If the order of two requests matters, wait for the first one's reply. Give each question a new tag too, or a late reply to an earlier one could be taken for its answer.
 
 **A reply is at most 1,200 bytes.** If there's more, its last line is like `more ann-6@150.66`. Send the same request with that word in place of the tag. All of the pages describe the site as it was for the first.
 
@@ -88,7 +88,7 @@ The proofs begin once a request's words have been read, and go on to the bytes t
 
 **Where the proofs stop**
 - They assume that the store works as documented, and that only this program has written its data. In particular, once the store has confirmed a change it has to show it. A refusal relies on that, and is checked at run time: if its chain weren't found, that request would panic and get no reply.
-- They're about requests that finish, and don't say that a reply is sent.
+- They're about requests that finish, and don't say that a reply is sent. A server that's short of memory drops questions, and logs why.
 - The claims use the code's own way of reading a request, and of writing the tag that begins a reply. They don't say which error a mistake gets.
 
 ## What's only tested
@@ -99,8 +99,8 @@ The proofs begin once a request's words have been read, and go on to the bytes t
 - That confirmed changes and refusals survive crashes, power cuts and a failing disk, and that tablets can send at the same time.
 - The flags and their defaults, and raising `--max-changes` at a restart.
 - That each address has its own rate, and that datagrams weigh more on a large site.
-- That an address which floods the server gets only its share of the time, and isn't charged for a slow disk.
-- The built server on one sequence of nearly 100,000 layers. A request takes time in proportion to what lies beneath its layers, which there was up to a quarter of a second. Other requests wait meanwhile.
+- That an address which floods the server gets only its share of the time, and isn't charged for a slow disk. Others can still wait a few seconds for what it has queued, and the search for a change that couldn't be saved isn't charged.
+- The built server on one sequence of nearly 100,000 layers. A request takes time in proportion to what lies beneath its layers, which on such a site is up to about 0.6 s. Other requests wait meanwhile.
 
 ## The code
 
