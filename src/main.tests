@@ -485,6 +485,33 @@ test "two finds in one datagram aren't taken for one" {
   })
 }
 
+test "two finds on one line aren't taken for one" {
+  with_server(() => {
+    expect send("a record 8 holds coin from 330 and pot from 100")
+      == "a: error several-years record one find at a time, with just one from and a number"
+    expect send("q1 date 8") == "q1: unknown (0)"
+    expect send("a record 8 holds coin from 330") == "a: recorded #1"
+    expect send("b record 8 holds pot from 100") == "b: recorded #2"
+    expect send("q2 date 8") == "q2: not-before 330 (1)\n#1 8 holds coin from 330"
+
+    for finds in [
+      "coin FROM 330, pot from 100",
+      "coin from -44 and pot from -300",
+      "from +330 from 100",
+      "sherd from 2 pots from 100",
+      "coin from 330 and pot from 3300",
+      "coin from 330; d record 2 holds pot from 1600",
+      "coin from 330\td record 2 holds pot from 1600",
+      "coin from 330\u{c}d record 2 holds pot from 1600",
+    ] {
+      expect send("c record 9 holds {finds}").starts_with("c: error several-years ")
+    }
+
+    expect send("c record 9 holds coin from Trèves from 330") == "c: recorded #3"
+    expect send("d record 9 holds 3 sherds from pit 12 from 100") == "d: recorded #4"
+  })
+}
+
 test "noise, an oversized datagram and the server's own replies get no reply" {
   with_server(() => {
     expect send([0, 1, 0xff]) == ""
