@@ -61,11 +61,13 @@ A request is one datagram with one line of UTF-8 text, of up to 4,096 bytes. It 
 
 COUNT observations follow, one on each line. A chain runs from the younger layer to the older. A layer's name is 1 to 32 of `a-z 0-9 - _ . /`, and capitals make no difference. FIND is up to 200 bytes of text. YEAR is the earliest in which it could have been made, and is negative for BC.
 
+**Record one find at a time.** A new find gets `several-years` if FIND has the word `from`, in any capitals, followed by a word that begins with a digit, or with `-` or `+` and a digit. So `sherd from 2 pots` has to be reworded. The rule sees nothing else: `coin of 330 and pot from 100` is still taken, as one find from 100.
+
 **If no reply comes, send the same datagram again.** Give each `record` or `withdraw` a tag that has never been used, such as the tablet's name and a counter. It's then carried out once, however often or late it arrives, and every copy gets the first reply. If the order of two requests matters, wait for the first one's reply. Give each question a new tag too, or a late reply to an earlier one could be taken for its answer.
 
 **A reply is at most 1,200 bytes.** If there's more, its last line is like `more ann-6@150.66`. Send the same request with that word in place of the tag. All of the pages describe the site as it was for the first.
 
-**An error** is `error CODE ADVICE`. After `not-confirmed` the change may or may not have been saved, so send it again. The others change nothing: `usage`, `several-lines`, `bad-observation`, `bad-layer`, `bad-find`, `bad-year`, `bad-page`, `tag-reused` and `full`.
+**An error** is `error CODE ADVICE`. After `not-confirmed` the change may or may not have been saved, so send it again. The others change nothing: `usage`, `several-lines`, `bad-observation`, `bad-layer`, `bad-find`, `bad-year`, `several-years`, `bad-page`, `tag-reused` and `full`.
 
 ## What's proved
 

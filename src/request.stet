@@ -34,6 +34,7 @@ pub table Mistake | code: Str         | advice: Str {
   layer           | "bad-layer"       | "a layer's name is 1 to 32 of a-z 0-9 - _ . /"
   find            | "bad-find"        | "a find is 1 to 200 bytes of printable text"
   year            | "bad-year"        | "a year is a whole number, and negative for BC"
+  several_years   | "several-years"   | "record one find at a time, with just one from and a number"
   page            | "bad-page"        | "that request has no such page"
   tag_reused      | "tag-reused"      | "a different change has used that tag"
 }
@@ -93,7 +94,29 @@ fn parse_find(layer: Layer, words: [Str]) -> Observation fails Mistake {
   [keyword, year] = words.last_items(2) else fail :observation
   if not keyword.equals_no_case_ascii("from") { fail :observation }
   description = Description.of(words[..words.size - 2].join(" ")) else fail :find
-  :find(layer, description, year.to_int() else fail :year)
+  number = year.to_int() else fail if mentions_year(description) { :several_years } else { :year }
+  :find(layer, description, number)
 }
 
 fn parse_layer(word: Str) -> Layer fails Mistake { Layer.of(word.lower_ascii()) else fail :layer }
+
+// Returns what's wrong with a find that would give a false date. This is only asked of a new
+// change. Older data may hold such finds, so the saved types and `parse` have to take them, or the
+// data wouldn't open and a late copy wouldn't get its first reply.
+pub fn Change.dating_mistake(self) -> Mistake? {
+  :record(:find(_, description, _)) = self else return none
+  if mentions_year(description) { return :several_years }
+  none
+}
+
+// Returns true if the word `from` is followed by one that begins with a number.
+pub fn mentions_year(description: Description) -> Bool {
+  words = description.words().list()
+  any i in 1..words.size {
+    words[i - 1].equals_no_case_ascii("from") and begins_with_number(words[i])
+  }
+}
+
+fn begins_with_number(word: Str) -> Bool {
+  word.bytes is ['0'..='9', ..] | ['-' | '+', '0'..='9', ..]
+}

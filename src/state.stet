@@ -7,7 +7,7 @@ import ./meaning
 import ./notebook { Notebook, Site }
 import ./observation { Evidence, Observation }
 import ./order
-import ./request { Change, Mistake, Tag }
+import ./request { Change, mentions_year, Mistake, Tag }
 
 // A refusal's chain may be long, so it's worked out again from its revision and not saved.
 pub type Outcome =
@@ -70,7 +70,27 @@ pub State is saved_state.Stored {
     proved require every tag: Tag {
       if before.receipts.row(tag) is some(receipt) { after.receipts.row(tag) == receipt }
     }
+
+    // Nor can it add a find that would give a false date. Older data may hold one already.
+    proved require if before.is_valid() {
+      adds_only_credible(before.notebook.site(), after.notebook.site())
+    }
   }
+}
+
+spec fn adds_only_credible(before: Site, after: Site) -> Bool {
+  every evidence: Evidence {
+    if after.stands(evidence) and not before.stands(evidence) { is_credible(evidence.observation) }
+  }
+}
+
+spec fn is_credible(observation: Observation) -> Bool {
+  :find(_, description, _) = observation else return true
+  not mentions_year(description)
+}
+
+spec fn is_doubtful(change: Change) -> Bool {
+  change is :record(proposed) and not is_credible(proposed)
 }
 
 spec fn is_carried_out(change: Change, outcome: Outcome, before: Site, after: Site) -> Bool {
@@ -106,8 +126,16 @@ pub fn State.submit(edit self, tag: Tag, change: Change, max_changes: Size) -> O
     fails Mistake | Full {
   claim if (old self).is_valid() { @is_valid() and @notebook.keeps_history_of(old @notebook) }
 
-  // A new change is decided if there's room, and does just what its outcome says.
-  claim if (old @receipts).row(tag) is none and (old @receipts).size() < max_changes { succeeds }
+  // A new find that would give a false date is a mistake, whether or not there's room.
+  claim if (old @receipts).row(tag) is none and is_doubtful(change) { fails Mistake.several_years }
+
+  // Any other new change is decided if there's room, and does just what its outcome says.
+  claim if (old @receipts).row(tag) is none
+      and not is_doubtful(change)
+      and (old @receipts).size() < max_changes {
+    succeeds
+  }
+
   claim if (old self).is_valid() and (old @receipts).row(tag) is none and succeeds {
     is_carried_out(change, result, (old @notebook).site(), @notebook.site())
   }
@@ -115,6 +143,7 @@ pub fn State.submit(edit self, tag: Tag, change: Change, max_changes: Size) -> O
   // With no room, only the withdrawal of an observation that stands is decided.
   claim if (old self).is_valid()
       and (old @receipts).row(tag) is none
+      and not is_doubtful(change)
       and (old @receipts).size() >= max_changes {
     if withdraws_what_stands(change, (old @notebook).site()) { succeeds } else { fails Full }
   }
@@ -136,6 +165,8 @@ pub fn State.submit(edit self, tag: Tag, change: Change, max_changes: Size) -> O
     if receipt.change != change { fail :tag_reused }
     return receipt.outcome
   }
+
+  if change.dating_mistake() is some(mistake) { fail mistake }
 
   // A wrong observation can always be withdrawn, which at most doubles the receipts.
   is_correction = change is :withdraw(number) and @notebook.can_withdraw(number)
