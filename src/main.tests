@@ -512,6 +512,23 @@ test "two finds on one line aren't taken for one" {
   })
 }
 
+test "an impossible year doesn't date a layer" {
+  with_server(() => {
+    record_all(List.filled_by(4, i => "{i} above {i + 1}"))
+    for year in ["3300", "2101", "0", "-0", "-10000000", "99999999999"] {
+      expect send("e record 10 holds coin from {year}")
+        == "e: error bad-year a year is a whole number from -9999999 to 2100, negative for BC, not 0"
+    }
+
+    expect send("q3 list 10") == "q3: observations (0)"
+    expect send("e record 10 holds flake from -9999999") == "e: recorded #5"
+    expect send("f record 10 holds flake from -1") == "f: recorded #6"
+    expect send("g record 10 holds flake from 1") == "g: recorded #7"
+    expect send("h record 10 holds flake from 2100") == "h: recorded #8"
+    expect send("q4 date 10") == "q4: not-before 2100 (1)\n#8 10 holds flake from 2100"
+  })
+}
+
 test "noise, an oversized datagram and the server's own replies get no reply" {
   with_server(() => {
     expect send([0, 1, 0xff]) == ""
