@@ -85,8 +85,8 @@ spec fn adds_only_credible(before: Site, after: Site) -> Bool {
 }
 
 spec fn is_credible(observation: Observation) -> Bool {
-  :find(_, description, _) = observation else return true
-  not mentions_year(description)
+  :find(_, description, year) = observation else return true
+  not mentions_year(description) and -9_999_999 <= year <= 2100 and year != 0
 }
 
 spec fn is_doubtful(change: Change) -> Bool {
@@ -127,7 +127,13 @@ pub fn State.submit(edit self, tag: Tag, change: Change, max_changes: Size) -> O
   claim if (old self).is_valid() { @is_valid() and @notebook.keeps_history_of(old @notebook) }
 
   // A new find that would give a false date is a mistake, whether or not there's room.
-  claim if (old @receipts).row(tag) is none and is_doubtful(change) { fails Mistake.several_years }
+  claim if (old @receipts).row(tag) is none and is_doubtful(change) {
+    if change is :record(:find(_, description, _)) and mentions_year(description) {
+      fails Mistake.several_years
+    } else {
+      fails Mistake.year
+    }
+  }
 
   // Any other new change is decided if there's room, and does just what its outcome says.
   claim if (old @receipts).row(tag) is none
