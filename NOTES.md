@@ -3,7 +3,6 @@
 ## Open questions
 - **Who may withdraw an observation?** The spec names no accounts, so anyone on the trench radio may record or withdraw anything.
 - **Can a date be a latest year too?** The spec only has the coin, which gives an earliest year. So dates move only toward younger layers, never order two layers, and can't conflict.
-- **Should a doubtful find be turned down?** Any year is taken, so a slip like `from 3300` dates every layer above it until it's withdrawn. Only the last `from` gives the year, so `coin from 330 and pot from 100` is one find from 100. Turning down future years, or a description with `from NUMBER` in it, would catch both, but also `sherd from 2 pots from 100`.
 - **Should each tablet have its own limit on changes?** `--max-changes` is shared, and counts refusals and `missing`. So one faulty tablet that keeps making up tags can fill the default in 17 minutes, and nobody can record until it's raised. A limit for each address would prevent that, but not if all tablets come through one gateway.
 - **Should questions be answered while the disk hangs?** They are until 64 changes or repeats are waiting for it, and then nothing is. The alternative is to drop further changes and keep some room for questions.
 
@@ -15,6 +14,7 @@
 5. Once I withdraw an observation nothing rests on it, and whatever has other support still stands.
 6. However often or late the radio repeats my message, it counts once.
 7. What the server has confirmed is still there after a power cut.
+8. No new find is recorded with a year of 0 or outside -9999999 to 2100, or with a second `from` and a number.
 
 ## Other rules
 - A layer needn't be declared. One that nobody has mentioned is unordered and undated, and any layer is the `same` as itself.

@@ -517,7 +517,7 @@ test "an impossible year doesn't date a layer" {
     record_all(List.filled_by(4, i => "{i} above {i + 1}"))
     for year in ["3300", "2101", "0", "-0", "-10000000", "99999999999"] {
       expect send("e record 10 holds coin from {year}")
-        == "e: error bad-year a year is a whole number from -9999999 to 2100, negative for BC, not 0"
+        == "e: error bad-year a year is -9999999 to 2100, negative for BC, and not 0"
     }
 
     expect send("q3 list 10") == "q3: observations (0)"

@@ -33,7 +33,7 @@ pub table Mistake | code: Str         | advice: Str {
   observation     | "bad-observation" | "A above|cuts|equals B, or A holds FIND from YEAR"
   layer           | "bad-layer"       | "a layer's name is 1 to 32 of a-z 0-9 - _ . /"
   find            | "bad-find"        | "a find is 1 to 200 bytes of printable text"
-  year            | "bad-year"        | "a year is a whole number, and negative for BC"
+  year            | "bad-year"        | "a year is -9999999 to 2100, negative for BC, and not 0"
   several_years   | "several-years"   | "record one find at a time, with just one from and a number"
   page            | "bad-page"        | "that request has no such page"
   tag_reused      | "tag-reused"      | "a different change has used that tag"
@@ -104,8 +104,9 @@ fn parse_layer(word: Str) -> Layer fails Mistake { Layer.of(word.lower_ascii()) 
 // change. Older data may hold such finds, so the saved types and `parse` have to take them, or the
 // data wouldn't open and a late copy wouldn't get its first reply.
 pub fn Change.dating_mistake(self) -> Mistake? {
-  :record(:find(_, description, _)) = self else return none
+  :record(:find(_, description, year)) = self else return none
   if mentions_year(description) { return :several_years }
+  if year is not -9_999_999..=-1 | 1..=2100 { return :year }
   none
 }
 

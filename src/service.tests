@@ -132,7 +132,10 @@ type Day {
 }
 
 fn Day.submit(edit self, position: Int, change: Change) -> Text {
-  outcome = @state.submit(Tag("t{position}"), change, 1_000_000)
+  outcome = @state.submit(Tag("t{position}"), change, 1_000_000) catch Mistake(mistake) {
+    return "q: error {mistake.code}\n"
+  }
+
   written(report(@state, change, outcome) else panic("a refusal has no chain"))
 }
 
@@ -145,6 +148,11 @@ fn Day.send(edit self, change: Change) -> Text {
 fn Day.observe(edit self, fact: Fact) {
   model = Model(@facts)
   reply = @send(:record(observed(fact.words())))
+  if fact is :coin(_, 0) {
+    expect reply == "q: error bad-year\n"
+    return
+  }
+
   if model.allows(fact) {
     @revision += 1
     @facts[@revision] = fact

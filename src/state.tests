@@ -58,3 +58,17 @@ test "a second year is the error, whatever the last one is" (year: Int) {
     expect fate_of("coin from {year} and pot from {last}") == "several-years"
   }
 }
+
+test "a find is recorded exactly when its year is possible" (drawn: Int) {
+  for year in [drawn, -10_000_000, -9_999_999, -1, 0, 1, 2100, 2101] {
+    is_possible = -9_999_999 <= year <= 2100 and year != 0
+    expect fate_of("coin from {year}") == if is_possible { "{year}" } else { "bad-year" }
+  }
+}
+
+test fate_of {
+  "coin from +000"                 => "bad-year"
+  "coin from 99999999999999999999" => "bad-year"
+  "coin from 1330"                 => "1330"
+  "coin of 330 and pot from 100"   => "100"
+}
