@@ -65,6 +65,8 @@ COUNT observations follow, one on each line. A chain runs from the younger layer
 
 **A new find's YEAR is from -9999999 to 2100, and not 0.** Any other gets `bad-year`, or `several-years` if both rules apply. A slip that stays in the range, such as 1330 typed for 330, is still taken.
 
+A find that was saved before these two rules still stands, is listed and dates layers until it's withdrawn, and a late copy under its own tag still gets its first reply.
+
 **If no reply comes, send the same datagram again.** Give each `record` or `withdraw` a tag that has never been used, such as the tablet's name and a counter. It's then carried out once, however often or late it arrives, and every copy gets the first reply. If the order of two requests matters, wait for the first one's reply. Give each question a new tag too, or a late reply to an earlier one could be taken for its answer.
 
 **A reply is at most 1,200 bytes.** If there's more, its last line is like `more ann-6@150.66`. Send the same request with that word in place of the tag. All of the pages describe the site as it was for the first.

@@ -2,7 +2,7 @@
 import tasks
 import server/scenarios {
   checkpoint, host, power_loss, send_sigterm, set_disk_fault, start, wait, udp_connect_to,
-  write_bytes,
+  write_bytes, write_file,
 }
 
 with scenarios
@@ -526,6 +526,48 @@ test "an impossible year doesn't date a layer" {
     expect send("g record 10 holds flake from 1") == "g: recorded #7"
     expect send("h record 10 holds flake from 2100") == "h: recorded #8"
     expect send("q4 date 10") == "q4: not-before 2100 (1)\n#8 10 holds flake from 2100"
+  })
+}
+
+test "a find that's turned down takes no room, and is told why when the server or disk is full" {
+  (find, code) = each(("coin from 3300", "bad-year"), ("coin from 330 from 100", "several-years"))
+  with_flags(["--max-changes", "1"], () => {
+    set_disk_fault(:full)
+    expect send("a record 1 holds coin from 330").starts_with("a: error not-confirmed ")
+    expect send("a record 1 holds {find}").starts_with("a: error {code} ")
+
+    set_disk_fault(:ok)
+    expect send("a record 1 holds {find}").starts_with("a: error {code} ")
+    expect send("a record 1 holds coin from 330") == "a: recorded #1"
+    expect send("b record 1 holds {find}").starts_with("b: error {code} ")
+    expect send("a record 1 holds {find}").starts_with("a: error tag-reused ")
+  })
+}
+
+// A data folder from a build that took any find, without the store's padding. No later build can
+// write it again.
+const false_dates = embed "golden/false-dates/"
+
+test "finds that were saved before their years were checked still stand, and repeat" {
+  scenarios.run(main, autostart: false, () => {
+    for (name, bytes) in false_dates { write_file("data/{name}", bytes) }
+    start(["--listen", "127.0.0.1:8090"])
+
+    slip = "1 holds coin from 3300"
+    both = "2 holds coin from 330 and pot from 100"
+    expect send("q list") == "q: observations (2)\n#1 {slip}\n#2 {both}"
+    expect send("q date 1") == "q: not-before 3300 (1)\n#1 {slip}"
+    expect send("q date 2") == "q: not-before 100 (1)\n#2 {both}"
+    expect send("x record {slip}") == "x: recorded #1"
+    expect send("y record {both}") == "y: recorded #2"
+    expect send("z record {slip}").starts_with("z: error bad-year ")
+    expect send("z record {both}").starts_with("z: error several-years ")
+    expect send("z withdraw 1") == "z: withdrawn #1"
+
+    power_loss()
+    start([])
+    expect send("x record {slip}") == "x: recorded #1"
+    expect send("q date 1") == "q: unknown (0)"
   })
 }
 

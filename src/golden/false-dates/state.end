@@ -1,0 +1,2 @@
+
+3785686169 2053 6 2 1724
