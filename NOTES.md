@@ -15,6 +15,7 @@
 6. However often or late the radio repeats my message, it counts once.
 7. What the server has confirmed is still there after a power cut.
 8. No new find is recorded with a year of 0 or outside -9999999 to 2100, or with a second `from` and a number.
+9. A tablet that floods the server never uses up my tablet's share, so long as mine has an address of its own.
 
 ## Other rules
 - A layer needn't be declared. One that nobody has mentioned is unordered and undated, and any layer is the `same` as itself.

@@ -34,6 +34,10 @@ data Options is cli.Cli {
 
 data Datagram { sender: net.Peer, bytes: List<u8> }
 
+spec fn Datagram.is_from(self, address: Str) -> Bool {
+  @sender.endpoint() is some(endpoint) and address == "{endpoint.address}"
+}
+
 fn receive(socket: net.Socket) -> tasks.Next<Datagram> {
   var bytes = List<u8>()
   match Udp.receive(socket, edit bytes, max_request_size) {
@@ -70,6 +74,10 @@ fn handle(socket: net.Socket, datagram: Datagram, options: Options) {
   // No request gets around the shares.
   claim before service.respond { last Shares.allows returned true }
   claim after service.respond returned _ { Shares.charge called }
+
+  // Only the sender's own share is looked at or used up, whichever port it sends from.
+  claim before Shares.allows(asked, _) { datagram.is_from(asked) }
+  claim before Shares.charge(charged, _, _) { datagram.is_from(charged) }
 
   endpoint = datagram.sender.endpoint() else panic("a UDP sender has an address")
   address = "{endpoint.address}"

@@ -20,6 +20,13 @@ pub fn Ledger.allows(self, address: Str, now: MonotonicTime) -> Bool {
 
 // Counts work that has just ended.
 pub fn Ledger.charge(edit self, address: Str, worked: Duration, now: MonotonicTime) {
+  // It makes no difference to any other address, now or later.
+  claim every other: Text, later: MonotonicTime {
+    if other != address and later >= now {
+      @allows(other, later) == (old self).allows(other, later)
+    }
+  }
+
   began = now - worked
   @even_at[address] = max(@even_at.get(address) else began, began) + worked * 100 / @share
 
