@@ -114,6 +114,11 @@ fn serve(options: Options) -> Bool {
 }
 
 fn main() {
+  // Each address's share is what --share says.
+  claim before Ledger.new(percent) {
+    last cli.read<Options> returned given and percent == given.share
+  }
+
   system.private_file_modes()
   options = cli.read<Options>("layers")
   folder: Path = options.data?.path() else "data"

@@ -1,8 +1,8 @@
 // These tests run the real main on a simulated network, disk and clock.
 import tasks
 import server/scenarios {
-  checkpoint, host, power_loss, send_sigterm, set_disk_fault, start, wait, udp_connect_to,
-  write_bytes, write_file,
+  checkpoint, host, power_loss, run_command, send_sigterm, set_disk_fault, start, wait,
+  udp_connect_to, write_bytes, write_file,
 }
 
 with scenarios
@@ -435,6 +435,21 @@ test "an address gets half as many answers once the site has 2,000 changes" {
     expect answers_to_a_burst() == 10
     start(["--rate", "1", "--listen", "127.0.0.1:8090"])
     expect answers_to_a_burst() == 1
+  })
+}
+
+fn print_share() -> u8 {
+  options = cli.read<Options>("layers") catch e { return cli.report(e) }
+  Console.print("{options.share}")
+  0
+}
+
+test "--share is read as it's given, and is 50 by default" {
+  scenarios.run(print_share, autostart: false, () => {
+    expect run_command("--listen 127.0.0.1:8090").stdout == "50\n"
+    for percent in [1, 20, 100] {
+      expect run_command("--listen 127.0.0.1:8090 --share {percent}").stdout == "{percent}\n"
+    }
   })
 }
 

@@ -15,6 +15,14 @@ pub fn start_server(port: net.Port, flags: List<Text>) -> exec.Child {
   server
 }
 
+// Kills the server, and returns all of the processor time that it took.
+pub fn time_used(server: exec.Child) -> Duration {
+  _ = Exec.signal(server, :kill, false)
+  _ = Exec.wait_without_reaping(server)
+  :ok(user, system, _) = Exec.resource_usage(server) else panic("the server's time isn't known")
+  (user + system) * 1us
+}
+
 pub fn send(socket: net.Socket, request: Str) {
   if Udp.write(socket, request) is not :sent { panic("a request wasn't sent") }
 }

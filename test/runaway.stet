@@ -4,7 +4,7 @@ import exec
 import net
 import settings
 import tasks
-import ./rig { dig, no_limits, receive, send, start_server }
+import ./rig { dig, no_limits, receive, send, start_server, time_used }
 
 // One address may have half of the time. The rest is for its first burst, and for dropping a flood.
 const max_busy_percent = 80
@@ -28,14 +28,6 @@ fn dig_site(port: net.Port, socket: net.Socket, depth: Size) -> List<Text> {
   if not receive(socket).contains(": recorded #") { panic("the turf wasn't recorded") }
   if exec.stop(server, :term, 30s) is not :exited(0) { panic("the server didn't stop cleanly") }
   folder
-}
-
-// Kills the server, and returns all of the processor time that it took.
-fn time_used(server: exec.Child) -> Duration {
-  _ = Exec.signal(server, :kill, false)
-  _ = Exec.wait_without_reaping(server)
-  :ok(user, system, _) = Exec.resource_usage(server) else panic("the server's time isn't known")
-  (user + system) * 1us
 }
 
 // Sends `request` again and again, with a new number each time in place of any `#`. Returns true if

@@ -4,7 +4,7 @@ import exec
 import net
 import settings
 import tasks
-import ./rig { dig, no_limits, receive, send, start_server }
+import ./rig { dig, no_limits, receive, send, start_server, time_used }
 
 fn flood(port: net.Port) {
   :ok(socket) = Udp.connect("127.0.0.1", port) else panic("there's no socket")
@@ -32,6 +32,20 @@ fn ask_from_another_address(port: net.Port) {
   }
 }
 
+fn check_share(port: net.Port, flags: List<Text>, percent: Int) {
+  server = start_server(port, flags + ["--rate", "1000000000"])
+  began = Clock.monotonic()
+  _ = tasks.all(() => flood(port), () => ask_from_another_address(port))
+  busy_percent = time_used(server) * 100 / (Clock.monotonic() - began)
+  Log.line("a share of {percent}% kept the server {busy_percent}% busy")
+
+  // The first burst adds a little. A share is counted by the clock, so a busy machine takes some
+  // off.
+  if not (percent * 2 / 3 <= busy_percent <= percent * 3 / 2) {
+    panic("the flood got more or less than its share")
+  }
+}
+
 fn main() {
   port = settings.port("PORT") else panic("PORT isn't set")
   digging = start_server(port, no_limits)
@@ -39,7 +53,6 @@ fn main() {
   dig(socket, 5_000)
   if exec.stop(digging, :term, 30s) is not :exited(0) { panic("the server didn't stop cleanly") }
 
-  server = start_server(port, ["--rate", "1000000000"])
-  _ = tasks.all(() => flood(port), () => ask_from_another_address(port))
-  _ = exec.stop(server, :kill, 10s)
+  check_share(port, [], 50)
+  check_share(port, ["--share", "20"], 20)
 }
