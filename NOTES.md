@@ -1,10 +1,7 @@
 # Notes
 
 ## Open questions
-- **Who may withdraw an observation?** The spec names no accounts, so anyone on the trench radio may record or withdraw anything.
-- **Can a date be a latest year too?** The spec only has the coin, which gives an earliest year. So dates move only toward younger layers, never order two layers, and can't conflict.
-- **Should each tablet have its own limit on changes?** `--max-changes` is shared, and counts refusals and `missing`. So one faulty tablet that keeps making up tags can fill the default in 17 minutes, and nobody can record until it's raised. A limit for each address would prevent that, but not if all tablets come through one gateway.
-- **Should questions be answered while the disk hangs?** They are until 64 changes or repeats are waiting for it, and then nothing is. The alternative is to drop further changes and keep some room for questions.
+- **Should punctuation hide a second year?** Words are split only at ASCII blanks, as in the rest of a request. So `coin (from 330) and pot from 100` is still one find from 100, and so is one with a no-break space after its first `from`.
 
 ## Rules that must always hold
 1. No layer is ever older than itself. An observation that would make it so is refused with the chain that it contradicts, and no other is called a contradiction.
@@ -18,6 +15,8 @@
 9. A tablet that floods the server never uses up my tablet's share, so long as mine has an address of its own.
 
 ## Other rules
+- Anyone may record or withdraw anything.
+- A find gives only an earliest year. So dates move only toward younger layers, never order two layers, and can't conflict.
 - A layer needn't be declared. One that nobody has mentioned is unordered and undated, and any layer is the `same` as itself.
 - Names are text, so `012` and `12` are different layers.
 - "Above" and "cuts" both mean strictly younger. `A above A` is refused with an empty chain, and `A equals A` is accepted.
@@ -27,5 +26,7 @@
 - Only a change that was decided uses up its tag. A question, a mistake or a change that got `full` doesn't. Capitals do matter in a tag.
 - Observations' numbers are never reused, and skip one at each withdrawal. `withdraw` takes `3` or `#3`, and says `withdrawn` if it already was.
 - Line breaks before and after a request are ignored. One inside it, even in a find's description, gets `several-lines`.
+- A year that's out of range, or a second one, is checked in its turn among the changes. So it gets `tag-reused` under another change's tag, gets its own error on a full server, and waits behind changes that a slow disk is holding up.
+- A find with a second year gets `several-years` even if its last word isn't a number, but `bad-find` if its description is too long or unprintable.
 - A list is in the order of its observations' numbers.
 - Every decided change counts toward `--max-changes`, even a withdrawal that removed nothing. A server that's at the limit still answers questions and repeats, and still withdraws a standing observation.

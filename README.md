@@ -13,7 +13,7 @@ A UDP server for a dig. Students record which layers lie above, cut or equal one
 | `--data DIR` | `data` | Where the observations are saved. Nothing backs it up (`stet doc BACKUPS`), and a copy that was cut short opens without its later changes |
 | `--max-changes N` | 100,000 | How many changes to keep, counting refused ones. It can be raised at a restart |
 | `--rate N` | 100 | How many datagrams a second to take from one address. The rest are dropped. Each counts once more for every 2,000 observations and withdrawals, as searches get longer |
-| `--share PERCENT` | 50 | How much of the server's time one address may take. Once it's more than a second ahead of that, its datagrams are dropped for a while |
+| `--share PERCENT` | 50 | How much of the server's time one address may take. Once it's more than a second ahead of that, its datagrams are dropped for a while. Tablets behind one gateway count as one address |
 
 To try it, in bash:
 
@@ -45,6 +45,10 @@ To try it, in bash:
     bo-4: withdrawn #3
     $ ask ann-5 date 101
     ann-5: unknown (0)
+
+**One faulty tablet can fill `--max-changes`,** which is one limit for the whole site, since tablets may share a gateway. At the defaults, one that keeps making up tags does so in about 17 minutes, and then everyone's new observations get `full`. To recover, stop that tablet, restart the server on the same `--data` with a larger `--max-changes`, and withdraw whatever the tablet wrongly recorded. Withdrawing alone frees no room. Changes that got `full` can then be sent again.
+
+**If the disk hangs,** questions may go unanswered too, once 64 changes or repeats are waiting for it.
 
 ## The protocol
 
@@ -81,7 +85,8 @@ The proofs begin once a request's words have been read, and go on to the bytes t
 - No change leaves a layer older than itself. An observation is refused as a contradiction exactly when it would.
 - An accepted observation gets a number that has never been used. A withdrawal removes that observation and no other. It's answered `missing` exactly when there never was one, and then the site is unchanged.
 - A change is made as it was read, under its own tag. A repeat changes nothing and has the first one's outcome, and a different change under that tag is turned down. A question, a mistake or a later page makes no change.
-- A new change is decided if there's room under `--max-changes`, which counts every decided change. With no room, only the withdrawal of a standing observation is.
+- No change adds a find whose year is 0 or outside -9999999 to 2100, or in whose description a second year was spotted. Spotting one is only tested. Such a find uses up no tag, number or room.
+- Any other new change is decided if there's room under `--max-changes`, which counts every decided change. With no room, only the withdrawal of a standing observation is.
 - No change alters a saved outcome, or the earlier states that pages and refusals are read from.
 
 **What the student reads**
@@ -92,20 +97,25 @@ The proofs begin once a request's words have been read, and go on to the bytes t
 - A reply is at most 1,200 bytes, and goes only to the sender. A page that stops short has at least one observation, and its `more` line names the same revision and the very next observation. A later page of a question is answered from the revision that it names.
 - If what the students recorded is true, so is every order and date that they're given, and no true observation is called a contradiction.
 
+**Each address's share**
+- A datagram is checked against its own address's share, and charged to no other. A charge to one address never changes whether another's share lets it in. How much is charged is only tested.
+- The shares are set up with the number that was read from `--share`.
+
 **Where the proofs stop**
 - They assume that the store works as documented, and that only this program has written its data. In particular, once the store has confirmed a change it has to show it. A refusal relies on that, and is checked at run time: if its chain weren't found, that request would panic and get no reply.
 - They're about requests that finish, and don't say that a reply is sent. A server that's short of memory drops questions, and logs why.
-- The claims use the code's own way of reading a request, and of writing the tag that begins a reply. They don't say which error a mistake gets.
+- The claims use the code's own way of reading a request, and of writing the tag that begins a reply. They don't say which error is sent for a mistake.
 
 ## What's only tested
 
 - Reading requests, tags and `more` words, writing the tag that begins a reply, and the errors' codes.
+- That a data folder from before the rules on years still opens, with all of its finds.
 - That searches end, that a chain has the fewest observations, that the nearest of the latest finds is named, and that a list is in order with nothing twice. These, and each change's reply, are compared with a slow model on random sites.
 - That the pages of one reply come from the same chain, that a refusal's later pages can be had, and that a repeated refusal names the same chain as the first.
 - That confirmed changes and refusals survive crashes, power cuts and a failing disk, and that tablets can send at the same time.
 - The flags and their defaults, and raising `--max-changes` at a restart.
 - That each address has its own rate, and that datagrams weigh more on a large site.
-- That an address which floods the server gets only its share of the time, and isn't charged for a slow disk. Others can still wait a few seconds for what it has queued, and the search for a change that couldn't be saved isn't charged.
+- That an address which floods the server gets about its share of the time, while another's questions are all answered, and that nobody is charged for a slow disk. Others can still wait a few seconds for what it has queued, and the search for a change that couldn't be saved isn't charged.
 - The built server on one sequence of nearly 100,000 layers. A request takes time in proportion to what lies beneath its layers, which on such a site is up to about 0.6 s. Other requests wait meanwhile.
 
 ## The code
@@ -114,7 +124,7 @@ The proofs begin once a request's words have been read, and go on to the bytes t
 |-|-|
 | main, service | The socket, and carrying out a request |
 | share | Each address's share of the server's time |
-| request, reply | The protocol's text |
+| request, reply | The protocol's text, and the mistakes that a request can have |
 | state | What's saved, and deciding each change once |
 | observation, notebook | The observations, and the site as it was at any revision |
 | descent, order, dating | The search, and the orders and dates that come from it |
