@@ -127,5 +127,5 @@ The proofs begin once a request's words have been read, and go on to the bytes t
 | request, reply | The protocol's text, and the mistakes that a request can have |
 | state | What's saved, and deciding each change once |
 | observation, notebook | The observations, and the site as it was at any revision |
-| descent, order, dating | The search, and the orders and dates that come from it |
+| search, order, dating | The search, and the orders and dates that come from it |
 | meaning, promises, proofs/ | The terms that the claims use, what each request has to be told, and lemmas |

@@ -1,8 +1,8 @@
 // Carries the dates of finds up through the layers.
-import ./descent { Descent, misses_nothing }
 import ./meaning { is_chain, is_no_older, Past }
 import ./notebook { Site }
 import ./observation { Evidence, Layer }
+import ./search { misses_nothing, Search }
 
 // The layer formed in `year` or later. The chain leads from it down to the layer that holds `find`.
 pub data EarliestDate { year: Int, chain: List<Evidence>, find: Evidence }
@@ -34,7 +34,7 @@ pub fn earliest_date(site: Site, layer: Layer) -> EarliestDate? {
     if past.explains(site) and result is some(date) { past.year_of(layer) >= date.year }
   }
 
-  below = Descent(site, layer)
+  below = Search(site, layer, :down)
   proof misses_nothing(below)
   latest = try latest_find(site, below.layers)
   chain = below.chain_to(latest.layer) else panic("the find is in a layer that the search reached")

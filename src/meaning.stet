@@ -2,7 +2,7 @@
 part proofs/meaning
 
 import ./notebook { Site }
-import ./observation { Evidence, Layer, Observation }
+import ./observation { Direction, Evidence, Layer, Observation }
 
 pub spec fn steps_down(seen: Observation, upper: Layer, lower: Layer) -> Bool {
   :relation(first, relation, second) = seen else return false
@@ -40,6 +40,29 @@ pub spec fn is_younger(site: Site, first: Layer, second: Layer) -> Bool {
   any trail: Trail {
     is_chain(site, trail.links, first, second) and descends(trail.links)
   }
+}
+
+// These three say the same as `steps_down`, `is_chain` and `is_no_older`, from either end.
+pub spec fn steps(seen: Observation, start: Layer, direction: Direction, end: Layer) -> Bool {
+  if direction is :down { steps_down(seen, start, end) } else { steps_down(seen, end, start) }
+}
+
+pub spec fn leads(
+  site: Site,
+  chain: [Evidence],
+  start: Layer,
+  direction: Direction,
+  end: Layer,
+) -> Bool {
+  if direction is :down {
+    is_chain(site, chain, start, end)
+  } else {
+    is_chain(site, chain, end, start)
+  }
+}
+
+pub spec fn is_reached(site: Site, start: Layer, direction: Direction, end: Layer) -> Bool {
+  if direction is :down { is_no_older(site, start, end) } else { is_no_older(site, end, start) }
 }
 
 // No layer is older than itself.

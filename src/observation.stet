@@ -24,13 +24,15 @@ pub type Observation =
 // An observation, with the number that it was recorded under.
 pub data Evidence { number: Int, observation: Observation }
 
-// Returns the layer that this observation puts below `layer` or level with it, if any.
-pub fn Observation.next_layer_down(self, layer: Layer) -> Layer? {
-  match self {
-    :relation(first, _, second) if first == layer => second
-    :relation(first, :equals, second) if second == layer => first
-    else => none
-  }
+// Down is toward older layers.
+pub type Direction = down | up
+
+// Returns the layer that this observation puts level with `layer` or in that direction, if any.
+pub fn Observation.next_layer(self, layer: Layer, direction: Direction) -> Layer? {
+  :relation(first, relation, second) = self else return none
+  if first == layer and (direction is :down or relation is :equals) { return second }
+  if second == layer and (direction is :up or relation is :equals) { return first }
+  none
 }
 
 pub spec fn Observation.mentions(self, layer: Layer) -> Bool {

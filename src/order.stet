@@ -1,10 +1,10 @@
 // Works out which of two layers came first.
 part proofs/order
 
-import ./descent { Descent, misses_nothing }
 import ./meaning { descends, is_chain, is_consistent, is_no_older, is_younger, Past, Trail }
 import ./notebook { Site }
 import ./observation { Evidence, Layer, Observation }
+import ./search { misses_nothing, Search }
 
 pub type Age = older | younger | same | unknown
 
@@ -28,7 +28,7 @@ fn chain_between(site: Site, top: Layer, bottom: Layer) -> List<Evidence>? {
     }
   }
 
-  below = Descent(site, top)
+  below = Search(site, top, :down)
   proof misses_nothing(below)
   chain = try below.chain_to(bottom)
   proof meaning.level_chain_reverses(site, chain, top, bottom)
