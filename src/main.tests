@@ -559,6 +559,43 @@ test "a find that's turned down takes no room, and is told why when the server o
   })
 }
 
+test "a `formed by` is numbered, listed, saved, repeated and withdrawn" {
+  with_server(() => {
+    record_all(["1 above 2", "1 FORMED BY -44 PER Survey from 1750"])
+    power_loss()
+    start([])
+    expect send("q list 1")
+      == "q: observations (2)\n#1 1 above 2\n#2 1 formed by -44 per Survey from 1750"
+    expect send("w withdraw 2") == "w: withdrawn #2"
+    expect send("setup-1 record 1 formed by -44 per Survey from 1750") == "setup-1: recorded #2"
+    for other in ["-44 per map", "0 per Survey from 1750"] {
+      expect send("setup-1 record 1 formed by {other}").starts_with("setup-1: error tag-reused ")
+    }
+
+    expect send("q list") == "q: observations (1)\n#1 1 above 2"
+  })
+}
+
+test "a mistake in a `formed by` is explained, and uses up no tag or room" {
+  with_flags(["--max-changes", "1"], () => {
+    for rest in ["0 per map", "2101 per map", "soon per map"] {
+      expect send("t record 6 formed by {rest}").starts_with("t: error bad-year ")
+    }
+
+    forms = "A above|cuts|equals B, A holds FIND from YEAR, or A formed by YEAR per SOURCE"
+    for rest in ["79", "44 BC per map"] {
+      expect send("t record 6 formed by {rest}") == "t: error bad-observation {forms}"
+    }
+
+    for source in ["", "x".repeat(201)[..]] {
+      expect send("t record 6 formed by 79 per {source}")
+        == "t: error bad-source a source is 1 to 200 bytes of printable text"
+    }
+
+    expect send("t record 6 formed by 2100 per map") == "t: recorded #1"
+  })
+}
+
 // A data folder from a build that took any find, without the store's padding. No later build can
 // write it again.
 const false_dates = embed "golden/false-dates/"

@@ -81,6 +81,7 @@ pub spec fn Past.agrees_with(self, seen: Observation) -> Bool {
     :relation(first, :above | :cuts, second) => @year_of(first) > @year_of(second)
     :relation(first, :equals, second) => @year_of(first) == @year_of(second)
     :find(layer, _, year) => @year_of(layer) >= year
+    :formed_by(layer, year, _) => @year_of(layer) <= year
   }
 }
 

@@ -14,7 +14,7 @@ EntryIndexes is store.Indexes<Int, Entry> {
         @layer.add(first)
         @layer.add(second)
       }
-      :find(layer, _, _) => @layer.add(layer)
+      :find(layer, _, _) | :formed_by(layer, _, _) => @layer.add(layer)
     }
   }
 }

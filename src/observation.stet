@@ -9,17 +9,19 @@ fn is_layer(text: Str) -> Bool {
 
 pub type Relation = above | cuts | equals
 
-// What a find is, in the student's words. It has to fit on one line of a reply.
+// What a find or a source is, in the student's words. It has to fit on one line of a reply.
 pub type Description = Text where is_description(it)
 
 fn is_description(text: Str) -> Bool {
   1 <= text.size <= 200 and not text.char_list().any(c => c == '\n' or c.is_unsafe_to_print())
 }
 
-// A find's year is the earliest in which it could have been made, and is negative for BC.
+// A find's year is the earliest in which it could have been made, and a `formed_by`'s is the latest
+// in which its layer could have formed. Both are negative for BC.
 pub type Observation =
   | relation(first: Layer, relation: Relation, second: Layer)
   | find(layer: Layer, description: Description, year: Int)
+  | formed_by(layer: Layer, year: Int, source: Description)
 
 // An observation, with the number that it was recorded under.
 pub data Evidence { number: Int, observation: Observation }
@@ -38,6 +40,6 @@ pub fn Observation.next_layer(self, layer: Layer, direction: Direction) -> Layer
 pub spec fn Observation.mentions(self, layer: Layer) -> Bool {
   match self {
     :relation(first, _, second) => layer == first or layer == second
-    :find(holder, _, _) => layer == holder
+    :find(subject, _, _) | :formed_by(subject, _, _) => layer == subject
   }
 }

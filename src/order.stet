@@ -79,7 +79,7 @@ pub spec fn is_contradicted_by(site: Site, proposed: Observation, chain: [Eviden
     :relation(upper, :above | :cuts, lower) => is_chain(site, chain, lower, upper)
     :relation(first, :equals, second) => descends(chain)
       and (is_chain(site, chain, first, second) or is_chain(site, chain, second, first))
-    :find(_, _, _) => false
+    :find(_, _, _) | :formed_by(_, _, _) => false
   }
 }
 
@@ -88,7 +88,7 @@ pub spec fn is_uncontradicted(site: Site, proposed: Observation) -> Bool {
     :relation(upper, :above | :cuts, lower) => not is_no_older(site, lower, upper)
     :relation(first, :equals, second) =>
       not is_younger(site, first, second) and not is_younger(site, second, first)
-    :find(_, _, _) => true
+    :find(_, _, _) | :formed_by(_, _, _) => true
   }
 }
 
@@ -112,6 +112,6 @@ pub fn find_conflict(site: Site, proposed: Observation) -> List<Evidence>? {
     }
 
     // An old find can turn up in a young layer, so no date contradicts another.
-    :find(_, _, _) => none
+    :find(_, _, _) | :formed_by(_, _, _) => none
   }
 }

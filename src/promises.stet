@@ -105,5 +105,6 @@ pub spec fn line_of(evidence: Evidence) -> [u8] {
     :relation(first, :cuts, second) => "#{number} {first} cuts {second}\n".bytes
     :relation(first, :equals, second) => "#{number} {first} equals {second}\n".bytes
     :find(layer, description, year) => "#{number} {layer} holds {description} from {year}\n".bytes
+    :formed_by(layer, year, source) => "#{number} {layer} formed by {year} per {source}\n".bytes
   }
 }

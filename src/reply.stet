@@ -59,6 +59,7 @@ fn evidence_line(evidence: Evidence) -> Text {
     :relation(first, relation, second) => "#{evidence.number} {first} {relation.name} {second}\n"
     :find(layer, description, year) =>
       "#{evidence.number} {layer} holds {description} from {year}\n"
+    :formed_by(layer, year, source) => "#{evidence.number} {layer} formed by {year} per {source}\n"
   }
 }
 

@@ -28,9 +28,16 @@ test "the pages hold every line once, in order" (
 }
 
 test "every page fits, with the longest names and each length of line" {
+  is_find = each(true, false)
   for size in 1..=200 {
-    find: Observation = :find("a".repeat(32), Description("d".repeat(size)), Int.min_value())
-    evidence = List.filled_by(25, i => Evidence { number: Int.max_value() - i, observation: find })
+    text = Description("d".repeat(size))
+    observation: Observation = if is_find {
+      :find("a".repeat(32), text, Int.min_value())
+    } else {
+      :formed_by("a".repeat(32), Int.min_value(), text)
+    }
+
+    evidence = List.filled_by(25, i => Evidence { number: Int.max_value() - i, observation })
     reply: Reply = :listing("not-before {Int.min_value()}", evidence, Int.max_value())
     expect read_pages(reply, "t".repeat(64)) == evidence.map(evidence_line).join("")
   }

@@ -27,12 +27,16 @@ pub type Change = record(Observation) | withdraw(number: Int)
 pub type Question = compare(Layer, Layer) | date(Layer) | list(Layer?)
 pub type Request = change(Change) | question(Question)
 
+const observation_forms =
+  "A above|cuts|equals B, A holds FIND from YEAR, or A formed by YEAR per SOURCE"
+
 pub table Mistake | code: Str         | advice: Str {
   usage           | "usage"           | "TAG record ...|withdraw N|compare A B|date A|list [A]"
   several_lines   | "several-lines"   | "a datagram holds one request, on one line"
-  observation     | "bad-observation" | "A above|cuts|equals B, or A holds FIND from YEAR"
+  observation     | "bad-observation" | observation_forms
   layer           | "bad-layer"       | "a layer's name is 1 to 32 of a-z 0-9 - _ . /"
   find            | "bad-find"        | "a find is 1 to 200 bytes of printable text"
+  source          | "bad-source"      | "a source is 1 to 200 bytes of printable text"
   year            | "bad-year"        | "a year is -9999999 to 2100, negative for BC, and not 0"
   several_years   | "several-years"   | "record one find at a time, with just one from and a number"
   page            | "bad-page"        | "that request has no such page"
@@ -83,6 +87,7 @@ pub fn parse(body: [u8]) -> Request fails Mistake {
 fn parse_observation(words: [Str]) -> Observation fails Mistake {
   [layer, verb, _, ..] = words else fail :observation
   if verb.equals_no_case_ascii("holds") { return parse_find(parse_layer(layer), words[2..]) }
+  if verb.equals_no_case_ascii("formed") { return parse_formed_by(words) }
 
   relation = Relation.from_name(verb.lower_ascii()) else fail :observation
   [other] = words[2..] else fail :observation
@@ -98,17 +103,32 @@ fn parse_find(layer: Layer, words: [Str]) -> Observation fails Mistake {
   :find(layer, description, number)
 }
 
+// The year comes before the source, which may mention others.
+fn parse_formed_by(words: [Str]) -> Observation fails Mistake {
+  [name, _, by_word, year, per_word, ..] = words else fail :observation
+  if not by_word.equals_no_case_ascii("by") or not per_word.equals_no_case_ascii("per") {
+    fail :observation
+  }
+
+  layer = parse_layer(name)
+  source = Description.of(words[5..].join(" ")) else fail :source
+  :formed_by(layer, year.to_int() else fail :year, source)
+}
+
 fn parse_layer(word: Str) -> Layer fails Mistake { Layer.of(word.lower_ascii()) else fail :layer }
 
-// Returns what's wrong with a find that would give a false date. This is only asked of a new
-// change. Older data may hold such finds, so the saved types and `parse` have to take them, or the
-// data wouldn't open and a late copy wouldn't get its first reply.
+// Returns what's wrong with an observation that would give a false date. This is only asked of a
+// new change. Older data may hold such finds, so the saved types and `parse` have to take them, or
+// the data wouldn't open and a late copy wouldn't get its first reply.
 pub fn Change.dating_mistake(self) -> Mistake? {
-  :record(:find(_, description, year)) = self else return none
-  if mentions_year(description) { return :several_years }
-  if year is not -9_999_999..=-1 | 1..=2100 { return :year }
-  none
+  match self {
+    :record(:find(_, description, _)) if mentions_year(description) => :several_years
+    :record(:find(_, _, year) | :formed_by(_, year, _)) if not is_possible(year) => :year
+    else => none
+  }
 }
+
+fn is_possible(year: Int) -> Bool { year is -9_999_999..=-1 | 1..=2100 }
 
 // Returns true if the word `from` is followed by one that begins with a number.
 pub fn mentions_year(description: Description) -> Bool {

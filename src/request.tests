@@ -1,5 +1,14 @@
 test "any datagram is read, explained or ignored, without a panic" (bytes: List<u8>, text: Text) {
-  opening = each("", "q@", "q ", "q withdraw ", "q record a ", "q record a holds ")
+  opening = each(
+    "",
+    "q@",
+    "q ",
+    "q withdraw ",
+    "q record a ",
+    "q record a holds ",
+    "q record a formed by ",
+    "q record a formed by 1 per ",
+  )
   (_, body) = split_heading(concat([opening, each(bytes[..], text.bytes)])) else return
   _ = parse(body) catch mistake { expect "{mistake}".starts_with("error ") }
 }
@@ -21,6 +30,7 @@ fn requests_about(first: Layer, second: Layer, year: Int) -> List<Text> {
   [
     "record {first} above {second}",
     "record {first} holds coin from {year}",
+    "record {first} formed by {year} per map",
     "withdraw 1",
     "compare {first} {second}",
     "date {first}",
@@ -73,6 +83,8 @@ test "a request's layers are read as they were written" (first: Layer, second: L
 test "a request's numbers are read as they were written" (year: Int, number: Size) {
   expect parse("record a HOLDS Roman coin FROM {year}")
     == :change(:record(:find("a", "Roman coin", year)))
+  expect parse("record A FORMED By {year} pEr Map  from\t1750 per Roy")
+    == :change(:record(:formed_by("a", year, "Map from 1750 per Roy")))
   expect parse("withdraw {each("", "#")}{number}") == :change(:withdraw(number))
 }
 
@@ -80,7 +92,7 @@ test "a layer's name is text, and keeps its zeros" {
   expect parse("compare 012 12") == :question(:compare("012", "12"))
 }
 
-test "the longest tag, name and find are taken whole" {
+test "the longest tag, name, find and source are taken whole" {
   tag = "Az09-_.".pad_end(64, 'x')
   expect split_heading(tag) is some((heading, _)) and heading.tag == tag
   expect split_heading("{tag}x") is none
@@ -89,6 +101,8 @@ test "the longest tag, name and find are taken whole" {
   find = "é".repeat(100)
   expect parse("record {name} holds {find} from 1")
     == :change(:record(:find(Layer(name), Description(find), 1)))
+  expect parse("record {name} formed by 1 per {find}")
+    == :change(:record(:formed_by(Layer(name), 1, Description(find))))
 }
 
 test "blanks of any kind before a tag don't cut into the request" {

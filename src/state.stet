@@ -71,7 +71,7 @@ pub State is saved_state.Stored {
       if before.receipts.row(tag) is some(receipt) { after.receipts.row(tag) == receipt }
     }
 
-    // Nor can it add a find that would give a false date. Older data may hold one already.
+    // Nor can it add an observation that would give a false date. Older data may hold such a find.
     proved require if before.is_valid() {
       adds_only_credible(before.notebook.site(), after.notebook.site())
     }
@@ -85,9 +85,14 @@ spec fn adds_only_credible(before: Site, after: Site) -> Bool {
 }
 
 spec fn is_credible(observation: Observation) -> Bool {
-  :find(_, description, year) = observation else return true
-  not mentions_year(description) and -9_999_999 <= year <= 2100 and year != 0
+  match observation {
+    :relation(_, _, _) => true
+    :find(_, description, year) => not mentions_year(description) and is_credible_year(year)
+    :formed_by(_, year, _) => is_credible_year(year)
+  }
 }
+
+spec fn is_credible_year(year: Int) -> Bool { -9_999_999 <= year <= 2100 and year != 0 }
 
 spec fn is_doubtful(change: Change) -> Bool {
   change is :record(proposed) and not is_credible(proposed)
@@ -126,7 +131,7 @@ pub fn State.submit(edit self, tag: Tag, change: Change, max_changes: Size) -> O
     fails Mistake | Full {
   claim if (old self).is_valid() { @is_valid() and @notebook.keeps_history_of(old @notebook) }
 
-  // A new find that would give a false date is a mistake, whether or not there's room.
+  // A new observation that would give a false date is a mistake, whether or not there's room.
   claim if (old @receipts).row(tag) is none and is_doubtful(change) {
     if change is :record(:find(_, description, _)) and mentions_year(description) {
       fails Mistake.several_years

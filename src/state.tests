@@ -1,20 +1,24 @@
-// Tries whole kinds of new finds, from their words to what's saved.
+// Tries whole kinds of new dates, from their words to what's saved.
 import ./request
 
 // Returns the error's code, or else the year that was saved.
-fn fate_of(find: Str) -> Text {
+fn fate_of_observation(words: Str) -> Text {
   var state = State()
   {
-    :change(change) = request.parse("record a holds {find}") else panic("`record` is a change")
+    :change(change) = request.parse("record {words}") else panic("`record` is a change")
     _ = state.submit("tag", change, 1)
   } catch Mistake(mistake) {
     return mistake.code
   }
 
   [saved] = state.notebook.site().all_evidence() else panic("there isn't just one observation")
-  :find(_, _, year) = saved.observation else panic("it isn't a find")
-  "{year}"
+  match saved.observation {
+    :find(_, _, year) | :formed_by(_, year, _) => "{year}"
+    :relation(_, _, _) => panic("it has no year")
+  }
 }
+
+fn fate_of(find: Str) -> Text { fate_of_observation("a holds {find}") }
 
 type Role = keyword | number | other
 
@@ -59,10 +63,12 @@ test "a second year is the error, whatever the last one is" (year: Int) {
   }
 }
 
-test "a find is recorded exactly when its year is possible" (drawn: Int) {
+test "a find or a `formed by` is recorded exactly when its year is possible" (drawn: Int) {
   for year in [drawn, -10_000_000, -9_999_999, -1, 0, 1, 2100, 2101] {
-    is_possible = -9_999_999 <= year <= 2100 and year != 0
-    expect fate_of("coin from {year}") == if is_possible { "{year}" } else { "bad-year" }
+    is_in_range = -9_999_999 <= year <= 2100 and year != 0
+    fate = if is_in_range { "{year}" } else { "bad-year" }
+    expect fate_of("coin from {year}") == fate
+    expect fate_of_observation("a formed by {year} per map from 1750") == fate
   }
 }
 
@@ -71,4 +77,17 @@ test fate_of {
   "coin from 99999999999999999999" => "bad-year"
   "coin from 1330"                 => "1330"
   "coin of 330 and pot from 100"   => "100"
+}
+
+test fate_of_observation {
+  "formed formed by 79 per per"              => "79"
+  "a formed by 99999999999999999999 per map" => "bad-year"
+  "a formed by"                              => "bad-observation"
+  "a formed by per map"                      => "bad-observation"
+  "a formed in 79 per map"                   => "bad-observation"
+  "a formed by 79 from map"                  => "bad-observation"
+  "a formed by 79 per \u{1b}[2J"             => "bad-source"
+  "(a) formed by soon"                       => "bad-observation"
+  "(a) formed by soon per"                   => "bad-layer"
+  "a formed by soon per"                     => "bad-source"
 }

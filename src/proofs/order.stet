@@ -73,7 +73,7 @@ spec fn leads_with(
     :relation(upper, :above | :cuts, lower) => leads_across(site, top, upper, lower, bottom, false)
     :relation(first, :equals, second) => leads_across(site, top, first, second, bottom, is_deeper)
       or leads_across(site, top, second, first, bottom, is_deeper)
-    :find(_, _, _) => false
+    :find(_, _, _) | :formed_by(_, _, _) => false
   }
 }
 
