@@ -596,6 +596,40 @@ test "a mistake in a `formed by` is explained, and uses up no tag or room" {
   })
 }
 
+test "a span has the ends that are known, each with its lines" {
+  with_server(() => {
+    record_all(["4 equals 3", "3 formed by 70 per inscription"])
+    latest = "#2 3 formed by 70 per inscription\n#1 4 equals 3"
+    expect send("q span 4") == "q: not-after 70 (2)\n{latest}"
+
+    expect send("r record 3 holds coin from 60") == "r: recorded #3"
+    earliest = "#1 4 equals 3\n#3 3 holds coin from 60"
+    expect send("q span 4") == "q: between 60 and 70 (4)\n{latest}\n{earliest}"
+    expect send("q date 4") == "q: not-before 60 (2)\n{earliest}"
+
+    expect send("w1 withdraw 2") == "w1: withdrawn #2"
+    expect send("q span 4") == "q: not-before 60 (2)\n{earliest}"
+    expect send("w2 withdraw 1") == "w2: withdrawn #1"
+    expect send("q span 4") == "q: unknown (0)"
+    expect send("q span")
+      == "q: error usage TAG record ...|withdraw N|compare A B|date A|span A|list [A]"
+  })
+}
+
+test "a span's pages run from its `formed by` to its find, though that's withdrawn between them" {
+  with_server(() => {
+    observations = ["0 formed by 79 per map"]
+      + List.filled_by(150, i => "{i} above {i + 1}")
+      + ["150 holds coin from 60"]
+    record_all(observations)
+    first_page = send("q span 100")
+    expect first_page.starts_with("q: between 60 and 79 (152)\n")
+
+    expect send("w withdraw 1") == "w: withdrawn #1"
+    expect read_on(first_page, "span 100") == numbered(observations)
+  })
+}
+
 // A data folder from a build that took any find, without the store's padding. No later build can
 // write it again.
 const false_dates = embed "golden/false-dates/"

@@ -65,6 +65,26 @@ pub spec fn is_reached(site: Site, start: Layer, direction: Direction, end: Laye
   if direction is :down { is_no_older(site, start, end) } else { is_no_older(site, end, start) }
 }
 
+// There's a find from that year in the layer, level with it or beneath it.
+pub spec fn has_find_from(site: Site, layer: Layer, year: Int) -> Bool {
+  any evidence: Evidence {
+    site.stands(evidence)
+      and evidence.observation is :find(holder, _, made)
+      and made == year
+      and is_no_older(site, layer, holder)
+  }
+}
+
+// There's a `formed by` with that year on the layer, level with it or above it.
+pub spec fn has_formed_by(site: Site, layer: Layer, year: Int) -> Bool {
+  any evidence: Evidence {
+    site.stands(evidence)
+      and evidence.observation is :formed_by(upper, given, _)
+      and given == year
+      and is_no_older(site, upper, layer)
+  }
+}
+
 // No layer is older than itself.
 pub spec fn is_consistent(site: Site) -> Bool {
   every layer: Layer { not is_younger(site, layer, layer) }

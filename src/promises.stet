@@ -1,5 +1,6 @@
 // What each request has to be told, in the protocol's own words. None of this runs.
-import ./meaning { descends, is_chain, is_no_older }
+import ./dating { Bound, is_earliest, is_latest }
+import ./meaning { descends, has_find_from, has_formed_by, is_chain, is_no_older }
 import ./notebook { Notebook, Site }
 import ./observation { Evidence, Layer }
 import ./order { is_contradicted_by }
@@ -13,6 +14,7 @@ pub spec fn is_answer(reply: Reply, question: Question, site: Site) -> Bool {
   revision == site.revision and match question {
     :compare(first, second) => is_comparison(verdict, cited, site, first, second)
     :date(layer) => is_dating(verdict, cited, site, layer)
+    :span(layer) => is_span(verdict, cited, site, layer)
     :list(wanted) => verdict == "observations" and every evidence: Evidence {
       cited.has(evidence)
         == (site.stands(evidence)
@@ -39,27 +41,39 @@ spec fn is_comparison(
   }
 }
 
-// The last line is the latest find in or beneath the layer, and those before it lead down to it.
 spec fn is_dating(verdict: Str, cited: [Evidence], site: Site, layer: Layer) -> Bool {
-  find = cited.last()
-    else return verdict == "unknown" and every year: Int { not has_find_from(site, layer, year) }
+  if not has_earliest(site, layer) { return verdict == "unknown" and cited.is_empty() }
 
-  :find(holder, _, latest) = find.observation else return false
-  verdict == "not-before {latest}"
-    and site.stands(find)
-    and is_chain(site, cited[..cited.size - 1], layer, holder)
-    and every year: Int {
-      if has_find_from(site, layer, year) { year <= latest }
-    }
+  any earliest: Bound {
+    is_earliest(site, layer, earliest)
+      and verdict == "not-before {earliest.year}"
+      and cited == earliest.lines
+  }
 }
 
-spec fn has_find_from(site: Site, layer: Layer, year: Int) -> Bool {
-  any evidence: Evidence {
-    site.stands(evidence)
-      and evidence.observation is :find(holder, _, made)
-      and made == year
-      and is_no_older(site, layer, holder)
+spec fn is_span(verdict: Str, cited: [Evidence], site: Site, layer: Layer) -> Bool {
+  if not has_latest(site, layer) { return is_dating(verdict, cited, site, layer) }
+
+  any latest: Bound {
+    is_latest(site, layer, latest)
+      and if has_earliest(site, layer) {
+        any earliest: Bound {
+          is_earliest(site, layer, earliest)
+            and verdict == "between {earliest.year} and {latest.year}"
+            and cited == latest.lines + earliest.lines
+        }
+      } else {
+        verdict == "not-after {latest.year}" and cited == latest.lines
+      }
   }
+}
+
+spec fn has_earliest(site: Site, layer: Layer) -> Bool {
+  any year: Int { has_find_from(site, layer, year) }
+}
+
+spec fn has_latest(site: Site, layer: Layer) -> Bool {
+  any year: Int { has_formed_by(site, layer, year) }
 }
 
 // The reply gives the outcome, and a refusal has a chain that stood when it was decided.

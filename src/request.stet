@@ -24,14 +24,14 @@ pub Heading is Shown {
 }
 
 pub type Change = record(Observation) | withdraw(number: Int)
-pub type Question = compare(Layer, Layer) | date(Layer) | list(Layer?)
+pub type Question = compare(Layer, Layer) | date(Layer) | span(Layer) | list(Layer?)
 pub type Request = change(Change) | question(Question)
 
 const observation_forms =
   "A above|cuts|equals B, A holds FIND from YEAR, or A formed by YEAR per SOURCE"
 
 pub table Mistake | code: Str         | advice: Str {
-  usage           | "usage"           | "TAG record ...|withdraw N|compare A B|date A|list [A]"
+  usage           | "usage"           | "TAG record ...|withdraw N|compare A B|date A|span A|list [A]"
   several_lines   | "several-lines"   | "a datagram holds one request, on one line"
   observation     | "bad-observation" | observation_forms
   layer           | "bad-layer"       | "a layer's name is 1 to 32 of a-z 0-9 - _ . /"
@@ -78,6 +78,7 @@ pub fn parse(body: [u8]) -> Request fails Mistake {
       :change(:withdraw(number.trim_prefix("#").parse_digits(10) else fail :usage))
     ("compare", [first, second]) => :question(:compare(parse_layer(first), parse_layer(second)))
     ("date", [layer]) => :question(:date(parse_layer(layer)))
+    ("span", [layer]) => :question(:span(parse_layer(layer)))
     ("list", []) => :question(:list(none))
     ("list", [layer]) => :question(:list(parse_layer(layer)))
     else => fail :usage

@@ -34,6 +34,7 @@ fn requests_about(first: Layer, second: Layer, year: Int) -> List<Text> {
     "withdraw 1",
     "compare {first} {second}",
     "date {first}",
+    "span {first}",
     "list {first}",
     "list",
   ]
@@ -77,6 +78,7 @@ test "a request's layers are read as they were written" (first: Layer, second: L
     == :change(:record(:relation(first, :equals, second)))
   expect parse("compare {first} {second}".upper_ascii()) == :question(:compare(first, second))
   expect parse("date {first}") == :question(:date(first))
+  expect parse("span {first}") == :question(:span(first))
   expect parse("list {first}") == :question(:list(first))
 }
 

@@ -3,7 +3,7 @@
 import error
 import server/rules
 import server/saved_state { Database }
-import ./dating
+import ./dating { Bound }
 import ./notebook { Notebook, Site }
 import ./order
 import ./promises { is_answer, is_error, is_report, is_written_as }
@@ -158,11 +158,20 @@ fn answer(site: Site, question: Question) -> Reply {
       comparison = order.compare(site, first, second)
       :listing(comparison.age.name, comparison.chain, site.revision)
     }
-    :date(layer) => {
-      date = dating.earliest_date(site, layer) else return :listing("unknown", [], site.revision)
-      :listing("not-before {date.year}", date.chain + [date.find], site.revision)
-    }
+    :date(layer) => tell_years(dating.earliest(site, layer), none, site.revision)
+    :span(layer) =>
+      tell_years(dating.earliest(site, layer), dating.latest(site, layer), site.revision)
     :list(none) => :listing("observations", site.all_evidence(), site.revision)
     :list(some(layer)) => :listing("observations", site.evidence_about(layer), site.revision)
+  }
+}
+
+fn tell_years(earliest: Bound?, latest: Bound?, revision: Int) -> Reply {
+  match (earliest, latest) {
+    (some(first), some(last)) =>
+      :listing("between {first.year} and {last.year}", last.lines + first.lines, revision)
+    (some(first), none) => :listing("not-before {first.year}", first.lines, revision)
+    (none, some(last)) => :listing("not-after {last.year}", last.lines, revision)
+    (none, none) => :listing("unknown", [], revision)
   }
 }
