@@ -630,6 +630,18 @@ test "a span's pages run from its `formed by` to its find, though that's withdra
   })
 }
 
+test "a clash counts toward the limit, and a mistyped year doesn't" {
+  with_flags(["--max-changes", "2"], () => {
+    record_all(["1 formed by 79 per map"])
+    expect send("a record 1 holds coin from 3300").starts_with("a: error bad-year ")
+    for _ in 0..2 {
+      expect send("a record 1 holds coin from 330") == "a: refused (1)\n#1 1 formed by 79 per map"
+    }
+
+    expect send("b record 1 holds coin from 60").starts_with("b: error full ")
+  })
+}
+
 // A data folder from a build that took any find, without the store's padding. No later build can
 // write it again.
 const false_dates = embed "golden/false-dates/"
@@ -654,6 +666,19 @@ test "finds that were saved before their years were checked still stand, and rep
     start([])
     expect send("x record {slip}") == "x: recorded #1"
     expect send("q date 1") == "q: unknown (0)"
+  })
+}
+
+test "an older folder's find counts at the year that was saved, until it's withdrawn" {
+  scenarios.run(main, autostart: false, () => {
+    for (name, bytes) in false_dates { write_file("data/{name}", bytes) }
+    start(["--listen", "127.0.0.1:8090"])
+
+    refusal = "u: refused (1)\n#1 1 holds coin from 3300"
+    expect send("u record 1 formed by 2100 per map") == refusal
+    expect send("w withdraw 1") == "w: withdrawn #1"
+    expect send("u record 1 formed by 2100 per map") == refusal
+    expect send("v record 1 formed by 2100 per map") == "v: recorded #4"
   })
 }
 

@@ -90,16 +90,28 @@ pub spec fn is_consistent(site: Site) -> Bool {
   every layer: Layer { not is_younger(site, layer, layer) }
 }
 
-// What may really have happened: a year in which each layer formed. The claims that use it say that
-// a student is never misled, and don't depend on how a chain is defined above.
-pub spec data Past { years: SpecMap<Layer, Int> }
+// What may really have happened: a year in which each layer formed, and its turn within that year.
+// The claims that use it say that a student is never misled, and don't depend on how a chain is
+// defined above.
+pub spec data Past { years: SpecMap<Layer, Int>, turns: SpecMap<Layer, Int> }
 
 pub spec fn Past.year_of(self, layer: Layer) -> Int { @years.get(layer) else 0 }
 
+spec fn Past.turn_of(self, layer: Layer) -> Int { @turns.get(layer) else 0 }
+
+pub spec fn Past.formed_after(self, first: Layer, second: Layer) -> Bool {
+  @year_of(first) > @year_of(second)
+    or (@year_of(first) == @year_of(second) and @turn_of(first) > @turn_of(second))
+}
+
+pub spec fn Past.formed_together(self, first: Layer, second: Layer) -> Bool {
+  @year_of(first) == @year_of(second) and @turn_of(first) == @turn_of(second)
+}
+
 pub spec fn Past.agrees_with(self, seen: Observation) -> Bool {
   match seen {
-    :relation(first, :above | :cuts, second) => @year_of(first) > @year_of(second)
-    :relation(first, :equals, second) => @year_of(first) == @year_of(second)
+    :relation(first, :above | :cuts, second) => @formed_after(first, second)
+    :relation(first, :equals, second) => @formed_together(first, second)
     :find(layer, _, year) => @year_of(layer) >= year
     :formed_by(layer, year, _) => @year_of(layer) <= year
   }

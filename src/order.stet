@@ -1,7 +1,11 @@
 // Works out which of two layers came first.
 part proofs/order
 
-import ./meaning { descends, is_chain, is_consistent, is_no_older, is_younger, Past, Trail }
+import ./dating { Bound, is_earliest, is_latest }
+import ./meaning {
+  descends, has_find_from, has_formed_by, is_chain, is_consistent, is_no_older, is_younger, Past,
+  Trail,
+}
 import ./notebook { Site }
 import ./observation { Evidence, Layer, Observation }
 import ./search { misses_nothing, Search }
@@ -21,9 +25,9 @@ fn chain_between(site: Site, top: Layer, bottom: Layer) -> List<Evidence>? {
   claim every past: Past {
     if past.explains(site) and result is some(chain) {
       if descends(chain) {
-        past.year_of(top) > past.year_of(bottom)
+        past.formed_after(top, bottom)
       } else {
-        past.year_of(top) == past.year_of(bottom)
+        past.formed_together(top, bottom)
       }
     }
   }
@@ -56,9 +60,9 @@ pub fn compare(site: Site, first: Layer, second: Layer) -> Comparison {
   claim every past: Past {
     if past.explains(site) {
       match result.age {
-        :older => past.year_of(first) < past.year_of(second)
-        :younger => past.year_of(first) > past.year_of(second)
-        :same => past.year_of(first) == past.year_of(second)
+        :older => past.formed_after(second, first)
+        :younger => past.formed_after(first, second)
+        :same => past.formed_together(first, second)
         :unknown => true
       }
     }
@@ -73,13 +77,18 @@ pub fn compare(site: Site, first: Layer, second: Layer) -> Comparison {
   Comparison { age: :older, chain }
 }
 
-// The chain and `proposed` make a loop, and not just of equal layers.
+// The chain and `proposed` make a loop, and not just of equal layers, or give a year that clashes.
 pub spec fn is_contradicted_by(site: Site, proposed: Observation, chain: [Evidence]) -> Bool {
   match proposed {
     :relation(upper, :above | :cuts, lower) => is_chain(site, chain, lower, upper)
     :relation(first, :equals, second) => descends(chain)
       and (is_chain(site, chain, first, second) or is_chain(site, chain, second, first))
-    :find(_, _, _) | :formed_by(_, _, _) => false
+    :find(layer, _, year) => any latest: Bound {
+      is_latest(site, layer, latest) and latest.year < year and chain == latest.lines
+    }
+    :formed_by(layer, year, _) => any earliest: Bound {
+      is_earliest(site, layer, earliest) and year < earliest.year and chain == earliest.lines
+    }
   }
 }
 
@@ -88,12 +97,17 @@ pub spec fn is_uncontradicted(site: Site, proposed: Observation) -> Bool {
     :relation(upper, :above | :cuts, lower) => not is_no_older(site, lower, upper)
     :relation(first, :equals, second) =>
       not is_younger(site, first, second) and not is_younger(site, second, first)
-    :find(_, _, _) | :formed_by(_, _, _) => true
+    :find(layer, _, year) => every limit: Int {
+      if has_formed_by(site, layer, limit) { year <= limit }
+    }
+    :formed_by(layer, limit, _) => every year: Int {
+      if has_find_from(site, layer, year) { year <= limit }
+    }
   }
 }
 
-// Returns the chain that would make a layer older than itself if `proposed` were recorded too.
-// It's empty if `proposed` does that alone.
+// Returns the lines that would make a layer older than itself, or its earliest year greater than
+// its latest, if `proposed` were recorded too. There are none if `proposed` does that alone.
 pub fn find_conflict(site: Site, proposed: Observation) -> List<Evidence>? {
   claim if result is some(chain) { is_contradicted_by(site, proposed, chain) }
   claim if is_consistent(site) { (result is none) == is_uncontradicted(site, proposed) }
@@ -110,8 +124,13 @@ pub fn find_conflict(site: Site, proposed: Observation) -> List<Evidence>? {
       proof meaning.order_carries(site, first, second, first)
       if known.age is :older | :younger { known.chain } else { none }
     }
-
-    // An old find can turn up in a young layer, so no date contradicts another.
-    :find(_, _, _) | :formed_by(_, _, _) => none
+    :find(layer, _, year) => {
+      latest = try dating.latest(site, layer)
+      if latest.year < year { latest.lines } else { none }
+    }
+    :formed_by(layer, year, _) => {
+      earliest = try dating.earliest(site, layer)
+      if year < earliest.year { earliest.lines } else { none }
+    }
   }
 }

@@ -54,3 +54,19 @@ test "an observation that agrees, repeats or is new has no conflict" {
   proposed = each("a above b", "a cuts d", "d equals b", "a equals a", "e equals b", "e above d")
   expect conflict(lines, proposed) is none
 }
+
+test "a find or a `formed by` conflicts with the other end of its layer's span" {
+  lines = ["a above b", "b above c", "c holds coin from 60", "a formed by 79 per Pliny"]
+  expect conflict(lines, "c holds coin from 80") == [4, 1, 2]
+  expect conflict(lines, "a formed by 59 per inscription") == [1, 2, 3]
+}
+
+test "a whole sequence can form in one year" {
+  lines = ["a above b", "b above c", "c holds coin from 60", "a formed by 79 per Pliny"]
+  expect conflict(lines, each("c holds lamp from 79", "a formed by 60 per inscription")) is none
+}
+
+test "a late find above a `formed by`, or an early `formed by` beneath a find, has no conflict" {
+  lines = ["a above b", "b above c", "b holds coin from 60", "b formed by 79 per Pliny"]
+  expect conflict(lines, each("a holds pipe from 1600", "c formed by -300 per map")) is none
+}

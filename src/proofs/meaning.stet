@@ -63,9 +63,9 @@ pub proof fn chain_is_true(site: Site, chain: [Evidence], top: Layer, bottom: La
   claim every past: Past {
     if past.explains(site) {
       if descends(chain) {
-        past.year_of(top) > past.year_of(bottom)
+        past.formed_after(top, bottom)
       } else {
-        past.year_of(top) == past.year_of(bottom)
+        past.formed_together(top, bottom)
       }
     }
   }
