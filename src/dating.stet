@@ -1,5 +1,5 @@
 // Carries earliest years up through the layers from finds, and latest years down from `formed by`s.
-import ./meaning { has_find_from, has_formed_by, is_chain, Past }
+import ./meaning { has_find_from, has_formed_by, is_chain, is_dated_before, Past }
 import ./notebook { Site }
 import ./observation { Direction, Evidence, Layer }
 import ./search { misses_nothing, Search }
@@ -71,6 +71,30 @@ pub fn latest(site: Site, layer: Layer) -> Bound? {
   chain = above.chain_to(formed_by.layer) else panic("it's on a layer that the search reached")
   proof meaning.chain_is_true(site, chain, formed_by.layer, layer)
   Bound { year: formed_by.year, lines: [formed_by.evidence] + chain }
+}
+
+// The lines are the earliest of `younger`, and then the latest of `older`, whose year is less.
+pub spec fn shows_gap(site: Site, lines: [Evidence], older: Layer, younger: Layer) -> Bool {
+  any first: Bound, last: Bound {
+    is_earliest(site, younger, first)
+      and is_latest(site, older, last)
+      and last.year < first.year
+      and lines == first.lines + last.lines
+  }
+}
+
+// Returns the evidence that `older` was there before `younger` can have formed, by their years
+// alone.
+pub fn gap_between(site: Site, older: Layer, younger: Layer) -> List<Evidence>? {
+  claim (result is not none) == is_dated_before(site, older, younger)
+  claim if result is some(lines) { shows_gap(site, lines, older, younger) }
+  claim every past: Past {
+    if past.explains(site) and result is not none { past.year_of(older) < past.year_of(younger) }
+  }
+
+  first = try earliest(site, younger)
+  last = try latest(site, older)
+  if last.year < first.year { first.lines + last.lines } else { none }
 }
 
 // An observation that dates the layer where a search began: a find if the search went down, and a

@@ -128,7 +128,7 @@ test "a coin dates what seals it, until the coin or the chain is withdrawn" {
   })
 }
 
-test "dates alone don't order two layers" {
+test "finds alone don't order two layers" {
   with_server(() => {
     record_all(["a holds coin from 100", "b holds coin from 1900"])
     expect send("q compare a b") == "q: unknown (0)"
@@ -639,6 +639,35 @@ test "a clash counts toward the limit, and a mistyped year doesn't" {
     }
 
     expect send("b record 1 holds coin from 60").starts_with("b: error full ")
+  })
+}
+
+test "when three tablets would make the years clash at once, just one is refused" {
+  observations = ["a formed by 79 per map", "a above b", "b holds coin from 330"]
+  with_server(() => {
+    replies = simulate(only: [], () => tasks.map_index(3, i => {
+      send("t{i} record {observations[i]}", tablet: "tablet-{i}")
+    }))
+
+    expect replies.count(reply => reply.contains(": recorded #")) == 2
+    expect replies.count(reply => reply.contains(": refused (2)\n")) == 1
+  })
+}
+
+test "the pages of an order or a clash by years fit together, across a withdrawal and a power cut" {
+  with_server(() => {
+    earliest = List.filled_by(75, i => "a{i} above a{i + 1}") + ["a75 holds coin from 330"]
+    latest = ["b0 formed by 79 per map"] + List.filled_by(75, i => "b{i} above b{i + 1}")
+    record_all(earliest + latest)
+    asked = each("compare b75 a0", "record b75 above a0")
+    first_page = send("q {asked}")
+    expect first_page.contains("(152)\n")
+
+    expect send("w withdraw 77") == "w: withdrawn #77"
+    power_loss()
+    start([])
+    expect read_on(first_page, asked) == numbered(earliest + latest)
+    expect send("later compare b75 a0") == "later: unknown (0)"
   })
 }
 

@@ -85,9 +85,18 @@ pub spec fn has_formed_by(site: Site, layer: Layer, year: Int) -> Bool {
   }
 }
 
-// No layer is older than itself.
+// The latest year of `older` is less than the earliest of `younger`.
+pub spec fn is_dated_before(site: Site, older: Layer, younger: Layer) -> Bool {
+  any limit: Int, year: Int {
+    has_formed_by(site, older, limit) and has_find_from(site, younger, year) and limit < year
+  }
+}
+
+// No layer is older than itself, or has an earliest year that's greater than its latest.
 pub spec fn is_consistent(site: Site) -> Bool {
-  every layer: Layer { not is_younger(site, layer, layer) }
+  every layer: Layer {
+    not is_younger(site, layer, layer) and not is_dated_before(site, layer, layer)
+  }
 }
 
 // What may really have happened: a year in which each layer formed, and its turn within that year.

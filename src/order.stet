@@ -1,10 +1,10 @@
 // Works out which of two layers came first.
 part proofs/order
 
-import ./dating { Bound, is_earliest, is_latest }
+import ./dating { Bound, gap_between, is_earliest, is_latest, shows_gap }
 import ./meaning {
-  descends, has_find_from, has_formed_by, is_chain, is_consistent, is_no_older, is_younger, Past,
-  Trail,
+  descends, has_find_from, has_formed_by, is_chain, is_consistent, is_dated_before, is_no_older,
+  is_younger, Past, Trail,
 }
 import ./notebook { Site }
 import ./observation { Evidence, Layer, Observation }
@@ -12,8 +12,23 @@ import ./search { misses_nothing, Search }
 
 pub type Age = older | younger | same | unknown
 
-// The chain runs from the younger layer to the older, or for `same` from the first to the second.
-pub data Comparison { age: Age, chain: List<Evidence> }
+// The lines run from the younger layer to the older, or for `same` from the first to the second.
+pub data Comparison { age: Age, lines: List<Evidence> }
+
+// The lines are a chain if there is one, and only otherwise the two layers' years.
+pub spec fn shows_older(site: Site, lines: [Evidence], older: Layer, younger: Layer) -> Bool {
+  if is_no_older(site, younger, older) {
+    is_chain(site, lines, younger, older) and descends(lines)
+  } else {
+    not is_no_older(site, older, younger) and shows_gap(site, lines, older, younger)
+  }
+}
+
+// Either layer could lie above the other.
+pub spec fn is_unordered(site: Site, first: Layer, second: Layer) -> Bool {
+  is_uncontradicted(site, :relation(first, :above, second))
+    and is_uncontradicted(site, :relation(second, :above, first))
+}
 
 fn chain_between(site: Site, top: Layer, bottom: Layer) -> List<Evidence>? {
   claim (result is not none) == is_no_older(site, top, bottom)
@@ -42,16 +57,15 @@ fn chain_between(site: Site, top: Layer, bottom: Layer) -> List<Evidence>? {
 
 // Says whether `first` is older than `second`, younger, or the same.
 pub fn compare(site: Site, first: Layer, second: Layer) -> Comparison {
-  // The chain supports the answer, and the answer is `unknown` only if there's no chain.
+  // The lines support the answer.
   claim match result.age {
-    :older => is_chain(site, result.chain, second, first) and descends(result.chain)
-    :younger => is_chain(site, result.chain, first, second) and descends(result.chain)
-    :same => is_chain(site, result.chain, first, second) and not descends(result.chain)
-    :unknown => result.chain.is_empty()
-      and not is_no_older(site, first, second)
-      and not is_no_older(site, second, first)
+    :older => shows_older(site, result.lines, first, second)
+    :younger => shows_older(site, result.lines, second, first)
+    :same => is_chain(site, result.lines, first, second) and not descends(result.lines)
+    :unknown => result.lines.is_empty()
   }
 
+  claim (result.age is :unknown) == is_unordered(site, first, second)
   claim if result.age is :same {
     is_no_older(site, first, second) and is_no_older(site, second, first)
   }
@@ -70,33 +84,42 @@ pub fn compare(site: Site, first: Layer, second: Layer) -> Comparison {
 
   if chain_between(site, first, second) is some(chain) {
     goes_deeper = chain.any(link => link.observation is :relation(_, :above | :cuts, _))
-    return Comparison { age: if goes_deeper { :younger } else { :same }, chain }
+    return Comparison { age: if goes_deeper { :younger } else { :same }, lines: chain }
   }
 
-  chain = chain_between(site, second, first) else return Comparison { age: :unknown, chain: [] }
-  Comparison { age: :older, chain }
+  if chain_between(site, second, first) is some(lines) { return Comparison { age: :older, lines } }
+  if gap_between(site, first, second) is some(lines) { return Comparison { age: :older, lines } }
+  if gap_between(site, second, first) is some(lines) { return Comparison { age: :younger, lines } }
+  Comparison { age: :unknown, lines: [] }
 }
 
-// The chain and `proposed` make a loop, and not just of equal layers, or give a year that clashes.
-pub spec fn is_contradicted_by(site: Site, proposed: Observation, chain: [Evidence]) -> Bool {
+// The lines and `proposed` make a loop that isn't just of equal layers, or else their years clash.
+pub spec fn is_contradicted_by(site: Site, proposed: Observation, lines: [Evidence]) -> Bool {
   match proposed {
-    :relation(upper, :above | :cuts, lower) => is_chain(site, chain, lower, upper)
-    :relation(first, :equals, second) => descends(chain)
-      and (is_chain(site, chain, first, second) or is_chain(site, chain, second, first))
+    :relation(upper, :above | :cuts, lower) => if is_no_older(site, lower, upper) {
+      is_chain(site, lines, lower, upper)
+    } else {
+      shows_gap(site, lines, upper, lower)
+    }
+    :relation(first, :equals, second) =>
+      shows_older(site, lines, first, second) or shows_older(site, lines, second, first)
     :find(layer, _, year) => any latest: Bound {
-      is_latest(site, layer, latest) and latest.year < year and chain == latest.lines
+      is_latest(site, layer, latest) and latest.year < year and lines == latest.lines
     }
     :formed_by(layer, year, _) => any earliest: Bound {
-      is_earliest(site, layer, earliest) and year < earliest.year and chain == earliest.lines
+      is_earliest(site, layer, earliest) and year < earliest.year and lines == earliest.lines
     }
   }
 }
 
 pub spec fn is_uncontradicted(site: Site, proposed: Observation) -> Bool {
   match proposed {
-    :relation(upper, :above | :cuts, lower) => not is_no_older(site, lower, upper)
-    :relation(first, :equals, second) =>
-      not is_younger(site, first, second) and not is_younger(site, second, first)
+    :relation(upper, :above | :cuts, lower) =>
+      not is_no_older(site, lower, upper) and not is_dated_before(site, upper, lower)
+    :relation(first, :equals, second) => not is_younger(site, first, second)
+      and not is_younger(site, second, first)
+      and not is_dated_before(site, first, second)
+      and not is_dated_before(site, second, first)
     :find(layer, _, year) => every limit: Int {
       if has_formed_by(site, layer, limit) { year <= limit }
     }
@@ -109,7 +132,7 @@ pub spec fn is_uncontradicted(site: Site, proposed: Observation) -> Bool {
 // Returns the lines that would make a layer older than itself, or its earliest year greater than
 // its latest, if `proposed` were recorded too. There are none if `proposed` does that alone.
 pub fn find_conflict(site: Site, proposed: Observation) -> List<Evidence>? {
-  claim if result is some(chain) { is_contradicted_by(site, proposed, chain) }
+  claim if result is some(lines) { is_contradicted_by(site, proposed, lines) }
   claim if is_consistent(site) { (result is none) == is_uncontradicted(site, proposed) }
 
   // If the earlier observations are true, a true one is never refused.
@@ -118,11 +141,12 @@ pub fn find_conflict(site: Site, proposed: Observation) -> List<Evidence>? {
   }
 
   match proposed {
-    :relation(upper, :above | :cuts, lower) => chain_between(site, lower, upper)
+    :relation(upper, :above | :cuts, lower) =>
+      chain_between(site, lower, upper) else gap_between(site, upper, lower)
     :relation(first, :equals, second) => {
       known = compare(site, first, second)
       proof meaning.order_carries(site, first, second, first)
-      if known.age is :older | :younger { known.chain } else { none }
+      if known.age is :older | :younger { known.lines } else { none }
     }
     :find(layer, _, year) => {
       latest = try dating.latest(site, layer)

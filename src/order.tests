@@ -3,7 +3,7 @@ import ./helpers { notebook_of, numbers, observed }
 fn compared(lines: [Str], first: Layer, second: Layer) -> (Age, List<Int>) {
   book = notebook_of(lines)
   comparison = compare(book.site(), first, second)
-  (comparison.age, numbers(comparison.chain))
+  (comparison.age, numbers(comparison.lines))
 }
 
 test "the order carries through layers that lie above, cut and equal one another" {
@@ -69,4 +69,37 @@ test "a whole sequence can form in one year" {
 test "a late find above a `formed by`, or an early `formed by` beneath a find, has no conflict" {
   lines = ["a above b", "b above c", "b holds coin from 60", "b formed by 79 per Pliny"]
   expect conflict(lines, each("a holds pipe from 1600", "c formed by -300 per map")) is none
+}
+
+const two_trenches: List<Str> = [
+  "ash formed by 79 per Pliny",
+  "ash above floor",
+  "turf above fill",
+  "fill holds coin from 330",
+]
+
+test "years order layers that no chain connects, and so rule out a relation" {
+  expect compared(two_trenches, "floor", "turf") == (:older, [3, 4, 1, 2])
+  expect compared(two_trenches, "turf", "floor") == (:younger, [3, 4, 1, 2])
+
+  proposed = each("floor above turf", "floor cuts turf", "floor equals turf", "turf equals floor")
+  expect conflict(two_trenches, proposed) == [3, 4, 1, 2]
+  expect conflict(two_trenches, "turf above floor") is none
+}
+
+test "equal years order nothing" {
+  lines = [
+    "a formed by 79 per Pliny",
+    "b formed by 79 per Pliny",
+    "a holds lamp from 79",
+    "b holds pot from 79",
+  ]
+  expect compared(lines, "a", "b") == (:unknown, [])
+  expect conflict(lines, each("a above b", "b above a", "a equals b")) is none
+}
+
+test "a chain comes before the years, even if it's longer" {
+  lines = two_trenches + ["fill above x", "x above y", "y above ash"]
+  expect compared(lines, "ash", "fill") == (:older, [5, 6, 7])
+  expect conflict(lines, each("ash above fill", "ash equals fill")) == [5, 6, 7]
 }

@@ -1,9 +1,9 @@
 // What each request has to be told, in the protocol's own words. None of this runs.
 import ./dating { Bound, is_earliest, is_latest }
-import ./meaning { descends, has_find_from, has_formed_by, is_chain, is_no_older }
+import ./meaning { descends, has_find_from, has_formed_by, is_chain }
 import ./notebook { Notebook, Site }
 import ./observation { Evidence, Layer }
-import ./order { is_contradicted_by }
+import ./order { is_contradicted_by, is_unordered, shows_older }
 import ./reply { Reply }
 import ./request { Change, Heading, Mistake, Question }
 import ./state { Outcome }
@@ -25,18 +25,16 @@ pub spec fn is_answer(reply: Reply, question: Question, site: Site) -> Bool {
 
 spec fn is_comparison(
   verdict: Str,
-  chain: [Evidence],
+  cited: [Evidence],
   site: Site,
   first: Layer,
   second: Layer,
 ) -> Bool {
-  match verdict {
-    "older" => is_chain(site, chain, second, first) and descends(chain)
-    "younger" => is_chain(site, chain, first, second) and descends(chain)
-    "same" => is_chain(site, chain, first, second) and not descends(chain)
-    "unknown" => chain.is_empty()
-      and not is_no_older(site, first, second)
-      and not is_no_older(site, second, first)
+  (verdict == "unknown") == is_unordered(site, first, second) and match verdict {
+    "older" => shows_older(site, cited, first, second)
+    "younger" => shows_older(site, cited, second, first)
+    "same" => is_chain(site, cited, first, second) and not descends(cited)
+    "unknown" => cited.is_empty()
     else => false
   }
 }

@@ -156,7 +156,7 @@ fn answer(site: Site, question: Question) -> Reply {
   match question {
     :compare(first, second) => {
       comparison = order.compare(site, first, second)
-      :listing(comparison.age.name, comparison.chain, site.revision)
+      :listing(comparison.age.name, comparison.lines, site.revision)
     }
     :date(layer) => tell_years(dating.earliest(site, layer), none, site.revision)
     :span(layer) =>

@@ -62,7 +62,7 @@ pub proof fn new_state_is_valid() { claim State {}.is_valid() }
 
 pub State is saved_state.Stored {
   fn rules(before: State, after: State, edit _tx: saved_state.Tx) {
-    // No change, wherever it's made, can leave a layer older than itself.
+    // No change, wherever it's made, can leave a layer older than itself, or its years clashing.
     proved require if before.is_valid() { after.is_valid() }
 
     // Nor can it alter an earlier revision, or a receipt.
