@@ -11,22 +11,30 @@ table Spot {
 }
 
 type Verb = above | cuts | equals
-type Fact = pair(Spot, Verb, Spot) | coin(Spot, year: i8)
+type Fact = pair(Spot, Verb, Spot) | coin(Spot, year: i8) | map(Spot, year: i8)
 
-// Each number picks one of the things that came earlier. A `tie` matches the latest coin so far.
-type Step = observe(Fact) | relate(Spot, Verb, Spot) | tie(Spot) | take_back(u8) | resend(u8)
+// Each number picks one of the things that came earlier. A `tie` matches the latest coin so far,
+// and an `echo` gives a coin or a map the year of any other.
+type Step =
+  | observe(Fact)
+  | relate(Spot, Verb, Spot)
+  | tie(Spot)
+  | echo(Spot, u8, is_coin: Bool)
+  | take_back(u8)
+  | resend(u8)
 
 fn Fact.words(self) -> Text {
   match self {
     :pair(first, verb, second) => "{first.name} {verb.name} {second.name}"
     :coin(spot, year) => "{spot.name} holds coin from {year}"
+    :map(spot, year) => "{spot.name} formed by {year} per map"
   }
 }
 
 fn Fact.names(self, spot: Spot) -> Bool {
   match self {
     :pair(first, _, second) => spot == first or spot == second
-    :coin(holder, _) => spot == holder
+    :coin(subject, _) | :map(subject, _) => spot == subject
   }
 }
 
@@ -63,7 +71,7 @@ fn Model.allows(self, proposed: Fact) -> Bool {
   after = Model(facts)
   not after.facts.any(
     (_, fact) => fact is :pair(x, :above | :cuts, y) and after.no_older.has((y, x))
-  )
+  ) and not Spot.all.any(x => after.ends_before(x, x))
 }
 
 fn Model.age(self, x: Spot, y: Spot) -> Text {
@@ -71,33 +79,97 @@ fn Model.age(self, x: Spot, y: Spot) -> Text {
     (true, true) => "same"
     (true, false) => "younger"
     (false, true) => "older"
+    (false, false) if @ends_before(x, y) => "older"
+    (false, false) if @ends_before(y, x) => "younger"
     (false, false) => "unknown"
   }
 }
 
-fn Model.distance(self, x: Spot, y: Spot) -> Int {
-  @no_older.get((x, y)) else @no_older.get((y, x)) else 0
-}
+// A year, and the fewest facts that show it.
+data End { year: i8, size: Int }
 
-// Returns the verdict, and the fewest facts that show it.
-fn Model.date(self, x: Spot) -> (Text, Int) {
+fn Model.earliest(self, x: Spot) -> End? {
   coins = @facts.filter_map((_, fact) => {
     :coin(y, year) = fact else return none
-    some((year, try @no_older.get((x, y))))
+    some(End { year, size: 1 + try @no_older.get((x, y)) })
   })
 
-  (year, distance) = coins.max_by(coin => (coin.0, -coin.1)) else return ("unknown", 0)
-  ("not-before {year}", distance + 1)
+  coins.max_by(coin => (coin.year, -coin.size))
+}
+
+fn Model.latest(self, x: Spot) -> End? {
+  maps = @facts.filter_map((_, fact) => {
+    :map(y, year) = fact else return none
+    some(End { year, size: 1 + try @no_older.get((y, x)) })
+  })
+
+  maps.min_by(map => (map.year, map.size))
+}
+
+fn Model.ends_before(self, x: Spot, y: Spot) -> Bool {
+  @latest(x) is some(latest) and @earliest(y) is some(earliest) and latest.year < earliest.year
+}
+
+fn Model.date(self, x: Spot) -> Text { "not-before {(@earliest(x) else return "unknown").year}" }
+
+fn Model.span(self, x: Spot) -> Text {
+  latest = @latest(x) else return @date(x)
+  earliest = @earliest(x) else return "not-after {latest.year}"
+  "between {earliest.year} and {latest.year}"
+}
+
+// Follows the facts in order from `top`, and returns the spot that they lead down to.
+fn follow(top: Spot, chain: [Fact]) -> Spot? {
+  var spot = top
+  for fact in chain {
+    spot = match fact {
+      :pair(x, _, y) if x == spot => y
+      :pair(x, :equals, y) if y == spot => x
+      else => return none
+    }
+  }
+
+  spot
+}
+
+fn Model.check_earliest_lines(self, x: Spot, cited: [Fact]) {
+  expect cited.size == (@earliest(x)?.size else 0)
+  end = @earliest(x) else return
+  expect cited.last() is some(:coin(y, year))
+    and year == end.year
+    and follow(x, cited[..end.size - 1]) == y
+}
+
+fn Model.check_latest_lines(self, x: Spot, cited: [Fact]) {
+  expect cited.size == (@latest(x)?.size else 0)
+  end = @latest(x) else return
+  expect cited[0] is :map(y, year) and year == end.year and follow(y, cited[1..]) == x
+}
+
+// Checks the lines that show `x` to be no older than `y`.
+fn Model.check_order_lines(self, x: Spot, y: Spot, cited: [Fact]) {
+  if @no_older.get((x, y)) is some(distance) {
+    expect cited.size == distance and follow(x, cited) == y
+    return
+  }
+
+  split = @earliest(x)?.size else panic("nothing orders the two")
+  @check_earliest_lines(x, cited[..split])
+  @check_latest_lines(y, cited[split..])
 }
 
 fn written(reply: Reply) -> Text { reply.datagram(Heading { tag: "q" }) }
 
-// Reads a reply as a student would. Returns its verdict, and a model of just the facts it cites.
-fn Model.read_reply(self, datagram: Str) -> (Text, Model) {
+// Reads a reply as a student would. Returns its verdict, and the facts that it cites, in order.
+fn Model.read_reply(self, datagram: Str) -> (Text, List<Fact>) {
   lines = datagram.lines()
-  cited = @facts.filter((number, fact) => lines.has("#{number} {fact.words()}"))
-  expect cited.size == lines.size - 1
-  (lines[0].trim_prefix("q: ").trim_suffix(" ({cited.size})"), Model(cited))
+  by_line = Map.of(@facts.keys(), number => ("#{number} {@facts[number].words()}", @facts[number]))
+  cited = lines[1..].map(line => by_line.get(line) else panic("a line isn't a standing fact"))
+  (lines[0].trim_prefix("q: ").trim_suffix(" ({cited.size})"), cited)
+}
+
+fn model_of(cited: [Fact]) -> Model {
+  Model(Map.of_pairs(List.filled_by(cited.size, i => (i + 1, cited[i]))))
 }
 
 fn listing_of(facts: Map<Int, Fact>) -> Text {
@@ -113,11 +185,24 @@ fn check_answers(site: Site, model: Model) {
       == listing_of(model.facts.filter((_, fact) => fact.names(x)))
 
     (date, for_date) = model.read_reply(written(answer(site, :date(layer))))
-    expect (date, for_date.facts.size) == model.date(x) and for_date.date(x) == model.date(x)
+    expect date == model.date(x) and date == model_of(for_date).date(x)
+    model.check_earliest_lines(x, for_date)
+
+    (span, for_span) = model.read_reply(written(answer(site, :span(layer))))
+    expect span == model.span(x) and span == model_of(for_span).span(x)
+    split = model.latest(x)?.size else 0
+    model.check_latest_lines(x, for_span[..split])
+    expect for_span[split..] == for_date
+
     for y in Spot.all {
       (age, for_age) = model.read_reply(written(answer(site, :compare(layer, Layer(y.name)))))
-      expect age == model.age(x, y) and age == for_age.age(x, y)
-      expect for_age.facts.size == model.distance(x, y)
+      expect age == model.age(x, y) and age == model_of(for_age).age(x, y)
+      expect model.allows(:pair(x, :above, y)) == (age is "younger" | "unknown")
+      match age {
+        "unknown" => expect for_age.is_empty()
+        "older" => model.check_order_lines(y, x, for_age)
+        else => model.check_order_lines(x, y, for_age)
+      }
     }
   }
 }
@@ -148,7 +233,7 @@ fn Day.send(edit self, change: Change) -> Text {
 fn Day.observe(edit self, fact: Fact) {
   model = Model(@facts)
   reply = @send(:record(observed(fact.words())))
-  if fact is :coin(_, 0) {
+  if fact is :coin(_, 0) | :map(_, 0) {
     expect reply == "q: error bad-year\n"
     return
   }
@@ -161,8 +246,13 @@ fn Day.observe(edit self, fact: Fact) {
   }
 
   (verdict, conflict) = model.read_reply(reply)
-  expect verdict == "refused" and not conflict.allows(fact)
-  expect fact is :pair(x, _, y) and conflict.facts.size == model.distance(x, y)
+  expect verdict == "refused" and not model_of(conflict).allows(fact)
+  match fact {
+    :pair(x, _, y) if model.age(x, y) == "younger" => model.check_order_lines(x, y, conflict)
+    :pair(x, _, y) => model.check_order_lines(y, x, conflict)
+    :coin(x, _) => model.check_latest_lines(x, conflict)
+    :map(x, _) => model.check_earliest_lines(x, conflict)
+  }
 }
 
 fn Day.take_back(edit self, number: Int) {
@@ -182,6 +272,16 @@ fn Day.take_step(edit self, step: Step) {
     :tie(spot) => {
       years = @facts.filter_map((_, fact) => if fact is :coin(_, year) { some(year) } else { none })
       @observe(:coin(spot, years.max() else 0))
+    }
+    :echo(spot, pick, is_coin) => {
+      years = @facts.filter_map((_, fact) => if fact is :coin(_, year) | :map(_, year) {
+        some(year)
+      } else {
+        none
+      })
+
+      year: i8 = if years.is_empty() { 79 } else { years[Int(pick) % years.size] }
+      @observe(if is_coin { :coin(spot, year) } else { :map(spot, year) })
     }
     :take_back(pick) => @take_back(Int(pick) % (@sent.size + 2))
     :resend(pick) => {
