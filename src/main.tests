@@ -576,22 +576,25 @@ test "a `formed by` is numbered, listed, saved, repeated and withdrawn" {
   })
 }
 
+fn check_mistaken_formed_bys() {
+  for rest in ["0 per map", "2101 per map", "soon per map"] {
+    expect send("t record 6 formed by {rest}").starts_with("t: error bad-year ")
+  }
+
+  forms = "A above|cuts|equals B, A holds FIND from YEAR, or A formed by YEAR per SOURCE"
+  for rest in ["79", "44 BC per map"] {
+    expect send("t record 6 formed by {rest}") == "t: error bad-observation {forms}"
+  }
+
+  for source in ["", "x".repeat(201)[..]] {
+    expect send("t record 6 formed by 79 per {source}")
+      == "t: error bad-source a source is 1 to 200 bytes of printable text"
+  }
+}
+
 test "a mistake in a `formed by` is explained, and uses up no tag or room" {
   with_flags(["--max-changes", "1"], () => {
-    for rest in ["0 per map", "2101 per map", "soon per map"] {
-      expect send("t record 6 formed by {rest}").starts_with("t: error bad-year ")
-    }
-
-    forms = "A above|cuts|equals B, A holds FIND from YEAR, or A formed by YEAR per SOURCE"
-    for rest in ["79", "44 BC per map"] {
-      expect send("t record 6 formed by {rest}") == "t: error bad-observation {forms}"
-    }
-
-    for source in ["", "x".repeat(201)[..]] {
-      expect send("t record 6 formed by 79 per {source}")
-        == "t: error bad-source a source is 1 to 200 bytes of printable text"
-    }
-
+    check_mistaken_formed_bys()
     expect send("t record 6 formed by 2100 per map") == "t: recorded #1"
   })
 }
@@ -668,6 +671,69 @@ test "the pages of an order or a clash by years fit together, across a withdrawa
     start([])
     expect read_on(first_page, asked) == numbered(earliest + latest)
     expect send("later compare b75 a0") == "later: unknown (0)"
+  })
+}
+
+// The lines that cite what's been recorded so far, under their numbers.
+type Diary { lines: Map<Int, Text> = Map() }
+
+fn Diary.record(edit self, tag: Str, words: Str, number: Int) {
+  expect send("{tag} record {words}") == "{tag}: recorded #{number}"
+  @lines[number] = "#{number} {words}"
+}
+
+fn Diary.check(self, asked: Str, verdict: Str, cited: List<Int>) {
+  lines = cited.map(number => "\n{@lines[number]}").join("")
+  expect send(asked) == "{asked.cut(' ').0}: {verdict} ({cited.size}){lines}"
+}
+
+test "a dig under the ash of 79 keeps its dates and its sequence in agreement" {
+  with_server(() => {
+    var diary = Diary {}
+    diary.record("a", "1 above 2", 1)
+    diary.record("b", "2 above 3", 2)
+    diary.record("c", "3 holds coin from 60", 3)
+    diary.record("d", "1 formed by 79 per Pliny's letter", 4)
+    diary.check("q1 span 2", "between 60 and 79", [4, 1, 2, 3])
+    diary.check("q2 date 2", "not-before 60", [2, 3])
+    diary.check("q3 list 1", "observations", [1, 4])
+    diary.check("q4 span 9", "unknown", [])
+
+    diary.check("e record 3 holds coin from 330", "refused", [4, 1, 2])
+    diary.check("f record 1 formed by 59 per inscription", "refused", [1, 2, 3])
+    diary.record("g", "2 holds lamp from 79", 5)
+    diary.check("q5 span 2", "between 79 and 79", [4, 1, 5])
+
+    diary.record("h", "7 above 8", 6)
+    diary.record("i", "8 holds coin from 330", 7)
+    diary.check("q6 span 7", "not-before 330", [6, 7])
+    diary.check("q7 compare 2 7", "older", [6, 7, 4, 1])
+    diary.check("q8 compare 7 2", "younger", [6, 7, 4, 1])
+    diary.check("j record 2 cuts 7", "refused", [6, 7, 4, 1])
+    diary.check("k record 7 equals 2", "refused", [6, 7, 4, 1])
+
+    diary.record("l", "9 holds pot from 79", 8)
+    diary.check("q9 compare 2 9", "unknown", [])
+    expect send("m record 5 FORMED BY -44 PER Survey from 1750") == "m: recorded #9"
+    expect send("q10 span 5") == "q10: not-after -44 (1)\n#9 5 formed by -44 per Survey from 1750"
+    diary.check("q11 date 5", "unknown", [])
+
+    diary.record("n", "3 formed by 70 per inscription", 10)
+    diary.check("o record 3 above 2", "refused", [2])
+    diary.record("p", "4 equals 3", 11)
+    diary.check("q12 span 4", "between 60 and 70", [10, 11, 11, 3])
+
+    expect send("r withdraw 4") == "r: withdrawn #4"
+    diary.check("q13 compare 2 7", "unknown", [])
+    diary.check("q14 span 2", "not-before 79", [5])
+    diary.check("q15 compare 3 7", "older", [6, 7, 10])
+    power_loss()
+    start([])
+    diary.check("j record 2 cuts 7", "refused", [6, 7, 4, 1])
+    diary.record("s", "2 cuts 7", 13)
+
+    check_mistaken_formed_bys()
+    diary.record("t", "6 formed by 2100 per map", 14)
   })
 }
 
