@@ -65,6 +65,8 @@ pub fn latest(site: Site, layer: Layer) -> Bound? {
     if past.explains(site) and result is some(bound) { past.year_of(layer) <= bound.year }
   }
 
+  if not site.may_have_formed_by() { return none }
+
   above = Search(site, layer, :up)
   proof misses_nothing(above)
   formed_by = try tightest_clue(site, above.layers, :up)
@@ -92,6 +94,9 @@ pub fn gap_between(site: Site, older: Layer, younger: Layer) -> List<Evidence>? 
     if past.explains(site) and result is not none { past.year_of(older) < past.year_of(younger) }
   }
 
+  if not site.may_have_formed_by() { return none }
+
+  // A dig works downward, so there's usually less to search beneath a layer than above one.
   first = try earliest(site, younger)
   last = try latest(site, older)
   if last.year < first.year { first.lines + last.lines } else { none }

@@ -68,3 +68,14 @@ test "of two `formed by`s with one year, the nearer is named" {
   lines = ["a formed by 79 per map", "a above b", "b formed by 79 per map", "b above c"]
   expect sealed(lines, "c") == (79, [3, 4])
 }
+
+test "latest years are searched for only while a `formed by` stands" {
+  var book = notebook_of(["a above b", "b holds coin from 60"])
+  expect not book.site().may_have_formed_by()
+
+  number = book.add(helpers.observed("a formed by 79 per map"))
+  expect book.site().may_have_formed_by()
+  expect book.withdraw(number)
+  expect not book.site().may_have_formed_by()
+  expect latest(book.site_at(number), "b")?.year == 79
+}

@@ -5,7 +5,9 @@ import ./observation { Evidence, Layer, Observation }
 
 // `withdrawn_at` is the revision that withdrew it.
 data Entry { observation: Observation, withdrawn_at: Int? = none }
-data EntryIndexes { layer: store.Index<Layer> }
+
+// `formed_by_until` has each `formed by`, under the last revision at which it stands.
+data EntryIndexes { layer: store.Index<Layer>, formed_by_until: store.Index<Int> }
 
 EntryIndexes is store.Indexes<Int, Entry> {
   fn add_keys(edit self, _number: Int, entry: Entry) {
@@ -14,7 +16,11 @@ EntryIndexes is store.Indexes<Int, Entry> {
         @layer.add(first)
         @layer.add(second)
       }
-      :find(layer, _, _) | :formed_by(layer, _, _) => @layer.add(layer)
+      :find(layer, _, _) => @layer.add(layer)
+      :formed_by(layer, _, _) => {
+        @layer.add(layer)
+        @formed_by_until.add(if entry.withdrawn_at is some(at) { at - 1 } else { Int.max_value() })
+      }
     }
   }
 }
@@ -132,6 +138,16 @@ pub fn Site.evidence_about(self, layer: Layer) -> List<Evidence> {
   }
 
   @standing(@notebook.entries.all_with_key(it => it.layer, layer).to_list())
+}
+
+// This takes no search, and lets a site with no `formed by` skip those for latest years and
+// clashes. At an earlier revision, it also counts one that has been recorded since.
+pub fn Site.may_have_formed_by(self) -> Bool {
+  claim every evidence: Evidence {
+    if @stands(evidence) and evidence.observation is :formed_by(_, _, _) { result }
+  }
+
+  not @notebook.entries.all_by(it => it.formed_by_until).from(@revision).limit(1).keys().is_empty()
 }
 
 fn Site.standing(self, rows: [(Int, Entry)]) -> List<Evidence> {
