@@ -53,7 +53,7 @@ fn main() {
   port = settings.port("PORT") else panic("PORT isn't set")
   :ok(socket) = Udp.connect("127.0.0.1", port) else panic("there's no socket")
 
-  // A refused `equals` is the slowest request, with four searches.
+  // With no years, a refused `equals` is the slowest request, with four searches.
   large_site = dig_site(port, socket, 39_990)
   if not leaves_time(port, large_site, "x# record 0 equals turf", 15s) {
     panic("at the default rate, one address took too much of the server's time")
