@@ -146,6 +146,8 @@ pub fn find_conflict(site: Site, proposed: Observation) -> List<Evidence>? {
     :relation(first, :equals, second) => {
       known = compare(site, first, second)
       proof meaning.order_carries(site, first, second, first)
+      proof meaning.years_follow_chains(site, first, second)
+      proof meaning.years_follow_chains(site, second, first)
       if known.age is :older | :younger { known.lines } else { none }
     }
     :find(layer, _, year) => {

@@ -90,6 +90,7 @@ pub fn Search.chain_to(self, end: Layer) -> List<Evidence>? {
     invariant @layers.has(layer) == @layers.has(end)
 
     link = try @links.get(layer)
+    proof meaning.chain_extends(@site, way_back, link.evidence, end, link.previous)
     way_back.push(link.evidence)
     layer = link.previous
   }

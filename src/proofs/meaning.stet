@@ -1,4 +1,4 @@
-// Lemmas about chains.
+// Lemmas about chains, and the years that they carry.
 part of meaning
 
 pub proof fn chain_shows(site: Site, chain: [Evidence], top: Layer, bottom: Layer) {
@@ -23,6 +23,24 @@ proof fn chains_join(
   }
 }
 
+pub proof fn chain_extends(
+  site: Site,
+  chain: [Evidence],
+  link: Evidence,
+  top: Layer,
+  bottom: Layer,
+) {
+  claim every middle: Layer {
+    if is_chain(site, chain, top, middle)
+        and site.stands(link)
+        and steps_down(link.observation, middle, bottom) {
+      is_chain(site, chain + [link], top, bottom)
+    }
+  } by {
+    chains_join(site, chain, [link], top, middle, bottom)
+  }
+}
+
 pub proof fn order_carries(site: Site, top: Layer, middle: Layer, bottom: Layer) {
   claim if is_no_older(site, top, middle) and is_no_older(site, middle, bottom) {
     is_no_older(site, top, bottom)
@@ -43,6 +61,47 @@ pub proof fn order_carries(site: Site, top: Layer, middle: Layer, bottom: Layer)
     }
   } by {
     chains_join(site, upper.links, lower.links, top, middle, bottom)
+  }
+}
+
+pub proof fn years_carry(site: Site, upper: Layer, lower: Layer) {
+  claim every year: Int {
+    if is_no_older(site, upper, lower) and has_find_from(site, lower, year) {
+      has_find_from(site, upper, year)
+    }
+  }
+
+  claim every year: Int {
+    if is_no_older(site, upper, lower) and has_formed_by(site, upper, year) {
+      has_formed_by(site, lower, year)
+    }
+  }
+
+  prove every layer: Layer {
+    if is_no_older(site, upper, lower) and is_no_older(site, lower, layer) {
+      is_no_older(site, upper, layer)
+    }
+  } by {
+    order_carries(site, upper, lower, layer)
+  }
+
+  prove every layer: Layer {
+    if is_no_older(site, layer, upper) and is_no_older(site, upper, lower) {
+      is_no_older(site, layer, lower)
+    }
+  } by {
+    order_carries(site, layer, upper, lower)
+  }
+}
+
+pub proof fn years_follow_chains(site: Site, upper: Layer, lower: Layer) {
+  claim if is_consistent(site) and is_no_older(site, upper, lower) {
+    not is_dated_before(site, upper, lower)
+  }
+
+  years_carry(site, upper, lower)
+  prove if is_no_older(site, upper, lower) and is_dated_before(site, upper, lower) {
+    is_dated_before(site, lower, lower)
   }
 }
 

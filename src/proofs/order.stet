@@ -1,4 +1,5 @@
-// Why a site stays consistent when it loses observations, or gains one that has no conflict.
+// Why a site stays consistent when it loses observations or gains one that has no conflict, and
+// wouldn't if it gained any other.
 part of order
 
 pub proof fn removal_is_consistent(before: Site, after: Site) {
@@ -54,6 +55,67 @@ pub proof fn addition_is_consistent(before: Site, after: Site, added: Observatio
       meaning.order_carries(before, first, layer, second)
     }
   }
+
+  prove every layer: Layer, limit: Int, year: Int {
+    if has_formed_by(after, layer, limit) and has_find_from(after, layer, year) { year <= limit }
+  } by {
+    prove every formed_by: Evidence, find: Evidence {
+      if after.stands(formed_by)
+          and after.stands(find)
+          and formed_by.observation is :formed_by(upper, given, _)
+          and find.observation is :find(lower, _, made)
+          and is_no_older(after, upper, layer)
+          and is_no_older(after, layer, lower) {
+        made <= given
+      }
+    } by {
+      if formed_by.observation is :formed_by(top, _, _)
+          and find.observation is :find(bottom, _, _) {
+        meaning.order_carries(after, top, layer, bottom)
+      }
+
+      addition_joins_no_clash(before, after, added, formed_by, find)
+    }
+  }
+}
+
+proof fn addition_joins_no_clash(
+  before: Site,
+  after: Site,
+  added: Observation,
+  formed_by: Evidence,
+  find: Evidence,
+) {
+  require is_consistent(before), is_uncontradicted(before, added), adds_only(before, after, added)
+  require after.stands(formed_by), after.stands(find)
+  claim if formed_by.observation is :formed_by(upper, limit, _)
+      and find.observation is :find(lower, _, year)
+      and is_no_older(after, upper, lower) {
+    year <= limit
+  }
+
+  :formed_by(upper, limit, _) = formed_by.observation else return
+  :find(lower, _, year) = find.observation else return
+  prove every trail: Trail {
+    if is_chain(after, trail.links, upper, lower) { leads_with(before, added, upper, lower, false) }
+  } by {
+    chain_needs_addition_once(before, after, added, trail.links, upper, lower)
+  }
+
+  prove every layer: Layer {
+    if before.stands(formed_by) and is_no_older(before, upper, layer) {
+      has_formed_by(before, layer, limit)
+    }
+  }
+
+  prove every layer: Layer {
+    if before.stands(find) and is_no_older(before, layer, lower) {
+      has_find_from(before, layer, year)
+    }
+  }
+
+  meaning.chain_shows(before, [], lower, lower)
+  prove not is_dated_before(before, lower, lower)
 }
 
 // The site leads from `top` to `bottom` by itself, or with one use of `added`. If `is_deeper`, that
@@ -117,5 +179,58 @@ proof fn chain_needs_addition_once(
     }
   } else {
     meaning.chain_shows(before, [], top, top)
+  }
+}
+
+// Nothing is refused that could have been kept.
+pub proof fn contradiction_is_real(before: Site, after: Site, added: Evidence) {
+  require is_consistent(after), after.stands(added)
+  require every evidence: Evidence {
+    if before.stands(evidence) { after.stands(evidence) }
+  }
+
+  claim is_uncontradicted(before, added.observation)
+
+  prove every top: Layer, bottom: Layer, trail: Trail {
+    if is_chain(before, trail.links, top, bottom) { is_chain(after, trail.links, top, bottom) }
+  } by {
+    chain_stood_before(after, before, trail.links, top, bottom)
+  }
+
+  prove every top: Layer, bottom: Layer {
+    if is_no_older(before, top, bottom) { is_no_older(after, top, bottom) }
+  }
+
+  prove every top: Layer, bottom: Layer {
+    if is_younger(before, top, bottom) { is_younger(after, top, bottom) }
+  }
+
+  prove every layer: Layer, year: Int {
+    if has_find_from(before, layer, year) { has_find_from(after, layer, year) }
+  }
+
+  prove every layer: Layer, year: Int {
+    if has_formed_by(before, layer, year) { has_formed_by(after, layer, year) }
+  }
+
+  match added.observation {
+    :relation(first, relation, second) => {
+      meaning.chain_shows(after, [added], first, second)
+      meaning.order_carries(after, first, second, first)
+      meaning.years_follow_chains(after, first, second)
+      if relation is :equals {
+        meaning.chain_shows(after, [added], second, first)
+        meaning.order_carries(after, second, first, second)
+        meaning.years_follow_chains(after, second, first)
+      }
+    }
+    :find(layer, _, year) => {
+      meaning.chain_shows(after, [], layer, layer)
+      prove has_find_from(after, layer, year) and not is_dated_before(after, layer, layer)
+    }
+    :formed_by(layer, year, _) => {
+      meaning.chain_shows(after, [], layer, layer)
+      prove has_formed_by(after, layer, year) and not is_dated_before(after, layer, layer)
+    }
   }
 }
