@@ -147,7 +147,6 @@ pub fn find_conflict(site: Site, proposed: Observation) -> List<Evidence>? {
       known = compare(site, first, second)
       proof meaning.order_carries(site, first, second, first)
       proof meaning.years_follow_chains(site, first, second)
-      proof meaning.years_follow_chains(site, second, first)
       if known.age is :older | :younger { known.lines } else { none }
     }
     :find(layer, _, year) => {

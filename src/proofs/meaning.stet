@@ -36,8 +36,6 @@ pub proof fn chain_extends(
         and steps_down(link.observation, middle, bottom) {
       is_chain(site, chain + [link], top, bottom)
     }
-  } by {
-    chains_join(site, chain, [link], top, middle, bottom)
   }
 }
 
@@ -100,9 +98,6 @@ pub proof fn years_follow_chains(site: Site, upper: Layer, lower: Layer) {
   }
 
   years_carry(site, upper, lower)
-  prove if is_no_older(site, upper, lower) and is_dated_before(site, upper, lower) {
-    is_dated_before(site, lower, lower)
-  }
 }
 
 pub proof fn level_chain_reverses(site: Site, chain: [Evidence], top: Layer, bottom: Layer) {

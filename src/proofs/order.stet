@@ -115,7 +115,6 @@ proof fn addition_joins_no_clash(
   }
 
   meaning.chain_shows(before, [], lower, lower)
-  prove not is_dated_before(before, lower, lower)
 }
 
 // The site leads from `top` to `bottom` by itself, or with one use of `added`. If `is_deeper`, that
@@ -201,16 +200,8 @@ pub proof fn contradiction_is_real(before: Site, after: Site, added: Evidence) {
     if is_no_older(before, top, bottom) { is_no_older(after, top, bottom) }
   }
 
-  prove every top: Layer, bottom: Layer {
-    if is_younger(before, top, bottom) { is_younger(after, top, bottom) }
-  }
-
   prove every layer: Layer, year: Int {
     if has_find_from(before, layer, year) { has_find_from(after, layer, year) }
-  }
-
-  prove every layer: Layer, year: Int {
-    if has_formed_by(before, layer, year) { has_formed_by(after, layer, year) }
   }
 
   match added.observation {
@@ -220,7 +211,6 @@ pub proof fn contradiction_is_real(before: Site, after: Site, added: Evidence) {
       meaning.years_follow_chains(after, first, second)
       if relation is :equals {
         meaning.chain_shows(after, [added], second, first)
-        meaning.order_carries(after, second, first, second)
         meaning.years_follow_chains(after, second, first)
       }
     }
