@@ -1,6 +1,6 @@
 # Which Layer Came First
 
-A UDP server for a dig. Students record which layers lie above, cut or equal one another, and what they found in them. It answers which of two layers is older and how early a layer can be, always with the evidence, and refuses an observation that would make a layer older than itself.
+A UDP server for a dig. Students record which layers lie above, cut or equal one another, what they found in them, and when some were already there. It answers which of two layers is older and between which years a layer formed, always with the evidence. It refuses an observation that would make a layer older than itself, or set the dates against the sequence.
 
 ## Running it
 
@@ -45,8 +45,20 @@ To try it, in bash:
     bo-4: withdrawn #3
     $ ask ann-5 date 101
     ann-5: unknown (0)
+    $ ask cy-1 record 103 formed by 79 per Pliny
+    cy-1: recorded #6
+    $ ask cy-2 span 101
+    cy-2: not-after 79 (2)
+    #6 103 formed by 79 per Pliny
+    #2 103 cuts 101
+    $ ask cy-3 compare 103 205
+    cy-3: older (2)
+    #4 205 holds coin of Constantine from 330
+    #6 103 formed by 79 per Pliny
 
 **One faulty tablet can fill `--max-changes`,** which is one limit for the whole site, since tablets may share a gateway. At the defaults, one that keeps making up tags does so in about 17 minutes, and then everyone's new observations get `full`. To recover, stop that tablet, restart the server on the same `--data` with a larger `--max-changes`, and withdraw whatever the tablet wrongly recorded. Withdrawing alone frees no room. Changes that got `full` can then be sent again.
+
+**An older data folder opens as it is.** But once a `formed by` has been recorded or refused, a build from before those can't open it.
 
 **If the disk hangs,** questions may go unanswered too, once 64 changes or repeats are waiting for it.
 
@@ -56,46 +68,59 @@ A request is one datagram with one line of UTF-8 text, of up to 4,096 bytes. It 
 
 | After the tag | Reply |
 |-|-|
-| `record A above B`, `record A cuts B`, `record A equals B` | `recorded #N`, or `refused (COUNT)` and the conflicting chain |
-| `record A holds FIND from YEAR` | `recorded #N` |
+| `record A above B`, `record A cuts B`, `record A equals B` | `recorded #N`, or `refused (COUNT)` and the conflicting chain. With no such chain, a clash of years is refused with the lines that `compare` gives |
+| `record A holds FIND from YEAR` | `recorded #N`, or `refused (COUNT)` and A's latest lines if YEAR is after its latest year |
+| `record A formed by YEAR per SOURCE` | `recorded #N`, or `refused (COUNT)` and A's earliest lines if YEAR is before its earliest year |
 | `withdraw N` | `withdrawn #N`, or `missing #N` if there never was such an observation |
-| `compare A B` | Whether A is `older`, `younger`, `same` or `unknown`, then `(COUNT)` and the chain |
-| `date A` | `not-before YEAR (COUNT)` and the chain down to the find, or `unknown (0)` |
+| `compare A B` | Whether A is `older`, `younger`, `same` or `unknown`, then `(COUNT)` and the chain, or the lines that order them by their years |
+| `date A` | `not-before YEAR (COUNT)` and A's earliest lines, or `unknown (0)` |
+| `span A` | `between EARLIEST and LATEST (COUNT)`, with A's latest lines and then its earliest. With one end it's `not-before YEAR (COUNT)` or `not-after YEAR (COUNT)`, and with neither `unknown (0)` |
 | `list`, `list A` | `observations (COUNT)` and those that stand, for the site or for A |
 
-COUNT observations follow, one on each line. A chain runs from the younger layer to the older. A layer's name is 1 to 32 of `a-z 0-9 - _ . /`, and capitals make no difference. FIND is up to 200 bytes of text. YEAR is the earliest in which it could have been made, and is negative for BC.
+COUNT observations follow, one on each line. A chain runs from the younger layer to the older. A layer's name is 1 to 32 of `a-z 0-9 - _ . /`, and capitals make no difference. FIND and SOURCE are 1 to 200 bytes of printable text. A find's YEAR is the earliest in which it could have been made, and `formed by` says that A formed in YEAR or earlier. Years are negative for BC, and SOURCE may mention others.
 
-**Record one find at a time.** A new find gets `several-years` if FIND has the word `from`, in any capitals, followed by a word that begins with a digit, or with `-` or `+` and a digit. So `sherd from 2 pots` has to be reworded. The rule sees nothing else: `coin of 330 and pot from 100` is still taken, as one find from 100.
+**A layer's years have two ends.** Any number of layers can form in one year, so a step in a chain never adds or removes one.
+- Its *earliest year* is that of the latest find in it, level with it or beneath it. Its *earliest lines* are the chain down to that find, and then the find.
+- Its *latest year* is the smallest of any `formed by` on it, level with it or above it. Its *latest lines* are that observation, and then the chain down from it.
 
-**A new find's YEAR is from -9999999 to 2100, and not 0.** Any other gets `bad-year`, or `several-years` if both rules apply. A slip that stays in the range, such as 1330 typed for 330, is still taken.
+An observation that's in both appears twice in a `span`.
 
-A find that was saved before these two rules still stands, is listed and dates layers until it's withdrawn, and a late copy under its own tag still gets its first reply.
+**Years order layers that no chain connects,** if one's latest year is less than the other's earliest. The evidence is the younger layer's earliest lines, and then the older one's latest. Equal years order nothing.
+
+**A clash is refused.** That's any observation that would leave a layer's earliest year greater than its latest. The mistake may be in one of the lines that are named, and not in the new observation. So a find that slipped into an older layer, as down a burrow, may be refused.
+
+**Record one find at a time.** A new find gets `several-years` if FIND has the word `from`, in any capitals, followed by a word that begins with a digit, or with `-` or `+` and a digit. So `sherd from 2 pots` has to be reworded. The rule sees nothing else: `coin of 330 and pot from 100` is still taken, as one find from 100. Punctuation can hide a second year too, since words are split only at ASCII blanks. So `coin (from 330) and pot from 100` is taken, and so is one with a no-break space after its first `from`.
+
+**The YEAR of a new find or a `formed by` is from -9999999 to 2100, and not 0.** Any other gets `bad-year`, or `several-years` if a find breaks both rules. A slip that stays in the range, such as 1330 typed for 330, is still taken unless it clashes.
+
+A find that was saved before these two rules still stands, is listed, and dates layers and clashes at its saved year until it's withdrawn, and a late copy under its own tag still gets its first reply.
 
 **If no reply comes, send the same datagram again.** Give each `record` or `withdraw` a tag that has never been used, such as the tablet's name and a counter. It's then carried out once, however often or late it arrives, and every copy gets the first reply. If the order of two requests matters, wait for the first one's reply. Give each question a new tag too, or a late reply to an earlier one could be taken for its answer.
 
 **A reply is at most 1,200 bytes.** If there's more, its last line is like `more ann-6@150.66`. Send the same request with that word in place of the tag. All of the pages describe the site as it was for the first.
 
-**An error** is `error CODE ADVICE`. After `not-confirmed` the change may or may not have been saved, so send it again. The others change nothing: `usage`, `several-lines`, `bad-observation`, `bad-layer`, `bad-find`, `bad-year`, `several-years`, `bad-page`, `tag-reused` and `full`.
+**An error** is `error CODE ADVICE`. After `not-confirmed` the change may or may not have been saved, so send it again. The others change nothing: `usage`, `several-lines`, `bad-observation`, `bad-layer`, `bad-find`, `bad-source`, `bad-year`, `several-years`, `bad-page`, `tag-reused` and `full`.
 
 ## What's proved
 
 The proofs begin once a request's words have been read, and go on to the bytes that are handed to the socket.
 
 **What's saved**
-- No change leaves a layer older than itself. An observation is refused as a contradiction exactly when it would.
+- No change leaves a layer older than itself, or with an earliest year greater than its latest. An observation is refused as a contradiction exactly when it would.
 - An accepted observation gets a number that has never been used. A withdrawal removes that observation and no other. It's answered `missing` exactly when there never was one, and then the site is unchanged.
 - A change is made as it was read, under its own tag. A repeat changes nothing and has the first one's outcome, and a different change under that tag is turned down. A question, a mistake or a later page makes no change.
-- No change adds a find whose year is 0 or outside -9999999 to 2100, or in whose description a second year was spotted. Spotting one is only tested. Such a find uses up no tag, number or room.
+- No change adds a find or a `formed by` whose year is 0 or outside -9999999 to 2100, or a find in whose description a second year was spotted. Spotting one is only tested. Such an observation uses up no tag, number or room.
 - Any other new change is decided if there's room under `--max-changes`, which counts every decided change. With no room, only the withdrawal of a standing observation is.
 - No change alters a saved outcome, or the earlier states that pages and refusals are read from.
 
 **What the student reads**
-- Each `older`, `younger` or `same` has an unbroken chain of standing observations that says so. The answer is `unknown` only if there's no chain either way.
+- Each `older`, `younger` or `same` has an unbroken chain of standing observations that says so. Only if there's no chain either way are two layers ordered by their years, with the lines for both. The answer is `unknown` exactly when neither layer's lying above the other would be a contradiction.
 - A layer's date is that of the latest find in it, level with it or beneath it, and the chain leads to that find. With no such find it's `unknown`.
+- A layer's latest year is the smallest of the `formed by`s on it, level with it or above it, and the chain leads down from that one. A `span` gives just the ends that the layer has, each with its lines.
 - A `list` has all of the standing observations that were asked for, and no others.
-- A change gets an error unless the store says that it's saved, and then gets its outcome. A refusal's chain stood when it was decided, and does contradict it. Such a chain is found again for any saved refusal, whatever has changed since.
+- A change gets an error unless the store says that it's saved, and then gets its outcome. A refusal's lines stood when it was decided, and do contradict it. Such lines are found again for any saved refusal, whatever has changed since.
 - A reply is at most 1,200 bytes, and goes only to the sender. A page that stops short has at least one observation, and its `more` line names the same revision and the very next observation. A later page of a question is answered from the revision that it names.
-- If what the students recorded is true, so is every order and date that they're given, and no true observation is called a contradiction.
+- If what the students recorded is true, so is every order and date that they're given, and no true observation is called a contradiction, even if the layers formed in one year.
 
 **Each address's share**
 - A datagram is checked against its own address's share, and charged to no other. A charge to one address never changes whether another's share lets it in. How much is charged is only tested.
@@ -110,13 +135,13 @@ The proofs begin once a request's words have been read, and go on to the bytes t
 
 - Reading requests, tags and `more` words, writing the tag that begins a reply, and the errors' codes.
 - That a data folder from before the rules on years still opens, with all of its finds.
-- That searches end, that a chain has the fewest observations, that the nearest of the latest finds is named, and that a list is in order with nothing twice. These, and each change's reply, are compared with a slow model on random sites.
-- That the pages of one reply come from the same chain, that a refusal's later pages can be had, and that a repeated refusal names the same chain as the first.
+- That searches end, that a chain has the fewest observations, that of several finds or `formed by`s with one year the nearest is named, and that a list is in order with nothing twice. These, and each change's reply, are compared with a slow model on random sites.
+- That the pages of one reply come from the same lines, that a refusal's later pages can be had, and that a repeated refusal names the same lines as the first.
 - That confirmed changes and refusals survive crashes, power cuts and a failing disk, and that tablets can send at the same time.
 - The flags and their defaults, and raising `--max-changes` at a restart.
 - That each address has its own rate, and that datagrams weigh more on a large site.
 - That an address which floods the server gets about its share of the time, while another's questions are all answered, and that nobody is charged for a slow disk. Others can still wait a few seconds for what it has queued, and the search for a change that couldn't be saved isn't charged.
-- The built server on one sequence of nearly 100,000 layers. A request takes time in proportion to what lies beneath its layers, which on such a site is up to about 0.6 s. Other requests wait meanwhile.
+- The built server on one sequence of nearly 100,000 layers, with and without a `formed by`. A request takes time in proportion to what lies beneath its layers, which on such a site is up to about 0.6 s. Once a `formed by` stands, what lies above them counts too, even for a find, and the slowest request that was tried by hand took 1.7 s. Other requests wait meanwhile.
 
 ## The code
 

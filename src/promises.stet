@@ -74,7 +74,7 @@ spec fn has_latest(site: Site, layer: Layer) -> Bool {
   any year: Int { has_formed_by(site, layer, year) }
 }
 
-// The reply gives the outcome, and a refusal has a chain that stood when it was decided.
+// The reply gives the outcome, and a refusal has lines that stood when it was decided.
 pub spec fn is_report(reply: Reply, change: Change, outcome: Outcome, book: Notebook) -> Bool {
   match (outcome, reply) {
     (:recorded(number), :line(text)) => text == "recorded #{number}"
