@@ -3,8 +3,9 @@
 import server/store
 import ./observation { Evidence, Layer, Observation }
 
-// `withdrawn_at` is the revision that withdrew it.
-data Entry { observation: Observation, withdrawn_at: Int? = none }
+// `withdrawn_at` is the revision that withdrew it, unless it's been restored since. `restored_at`
+// is the last revision that brought it back.
+data Entry { observation: Observation, withdrawn_at: Int? = none, restored_at: Int? = none }
 
 // `formed_by_until` has each `formed by`, under the last revision at which it stands.
 data EntryIndexes { layer: store.Index<Layer>, formed_by_until: store.Index<Int> }
@@ -29,6 +30,10 @@ EntryIndexes is store.Indexes<Int, Entry> {
 pub type Notebook {
   pub readonly revision: Int = 0,
   entries: store.Table<Int, Entry, store.InMemory, EntryIndexes> = store.Table(),
+
+  // Each withdrawal that was undone, as (number, restored_at) to withdrawn_at. These aren't in the
+  // entry, which would then grow with each restore, and be saved whole every time.
+  absences: store.Table<(Int, Int), Int> = store.Table(),
 }
 
 pub Notebook is store.Tables
@@ -103,6 +108,15 @@ pub fn Notebook.withdraw(edit self, number: Int) -> Bool {
   true
 }
 
+// Changes nothing unless that observation is withdrawn.
+pub fn Notebook.restore(edit self, number: Int) {
+  entry = @entries.get(number) else return
+  withdrawn_at = entry.withdrawn_at else return
+  @revision += 1
+  @absences.insert((number, @revision), withdrawn_at)
+  @entries.put(number, Entry { ..entry, withdrawn_at: none, restored_at: @revision })
+}
+
 // The site as the notebook described it at one revision. Later changes don't alter it.
 pub type Site { notebook: read Notebook, pub readonly revision: Int }
 
@@ -110,10 +124,10 @@ pub fn Notebook.site(self) -> Site { @site_at(@revision) }
 
 pub fn Notebook.site_at(self, revision: Int) -> Site { Site { notebook: self, revision } }
 
-// The observation had been recorded under that number by this revision, and not yet withdrawn.
+// The observation had been recorded under that number by this revision, and wasn't withdrawn then.
 pub spec fn Site.stands(self, evidence: Evidence) -> Bool {
   entry = @notebook.entries.row(evidence.number) else return false
-  entry.observation == evidence.observation and is_current(evidence.number, entry, @revision)
+  entry.observation == evidence.observation and @is_current(evidence.number, entry)
 }
 
 // An observation had been recorded under that number by this revision, whether or not it stands.
@@ -121,8 +135,17 @@ pub spec fn Site.has_used(self, number: Int) -> Bool {
   number <= @revision and @notebook.entries.row(number) is not none
 }
 
-spec fn is_current(number: Int, entry: Entry, revision: Int) -> Bool {
-  number <= revision and if entry.withdrawn_at is some(at) { revision < at }
+spec fn Site.is_current(self, number: Int, entry: Entry) -> Bool {
+  number <= @revision
+    and (if entry.withdrawn_at is some(at) { @revision < at })
+    and if entry.restored_at is some(last) and @revision < last { not @is_absent(number) }
+}
+
+spec fn Site.is_absent(self, number: Int) -> Bool {
+  any restored_at: Int {
+    @notebook.absences.row((number, restored_at)) is some(withdrawn_at)
+      and withdrawn_at <= @revision < restored_at
+  }
 }
 
 pub fn Site.all_evidence(self) -> List<Evidence> {
@@ -153,13 +176,12 @@ pub fn Site.may_have_formed_by(self) -> Bool {
 fn Site.standing(self, rows: [(Int, Entry)]) -> List<Evidence> {
   claim every evidence in result {
     any (number, entry) in rows {
-      is_current(number, entry, @revision)
-        and evidence == Evidence { number, observation: entry.observation }
+      @is_current(number, entry) and evidence == Evidence { number, observation: entry.observation }
     }
   }
 
   claim every (number, entry) in rows {
-    if is_current(number, entry, @revision) {
+    if @is_current(number, entry) {
       result.has(Evidence { number, observation: entry.observation })
     }
   }
@@ -167,10 +189,19 @@ fn Site.standing(self, rows: [(Int, Entry)]) -> List<Evidence> {
   var found = List<Evidence>()
   for (number, entry) in rows {
     was_withdrawn = entry.withdrawn_at is some(at) and at <= @revision
-    if number <= @revision and not was_withdrawn {
+    if number <= @revision and not was_withdrawn and not @awaits_restore(number, entry) {
       found.push(Evidence { number, observation: entry.observation })
     }
   }
 
   found
+}
+
+// Returns true if the observation was withdrawn at this revision, and a later one brought it back.
+fn Site.awaits_restore(self, number: Int, entry: Entry) -> Bool {
+  last = entry.restored_at else return false
+  if last <= @revision { return false }
+
+  absences = @notebook.absences.all().under(number).to_list()
+  absences.any((((_, restored_at), withdrawn_at)) => withdrawn_at <= @revision < restored_at)
 }
