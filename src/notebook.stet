@@ -148,6 +148,12 @@ spec fn Site.is_absent(self, number: Int) -> Bool {
   }
 }
 
+// Returns what had been recorded under that number by this revision, whether or not it stands.
+pub fn Site.recorded_as(self, number: Int) -> Observation? {
+  if number > @revision { return none }
+  @notebook.entries.get(number)?.observation
+}
+
 pub fn Site.all_evidence(self) -> List<Evidence> {
   claim every evidence: Evidence { result.has(evidence) == @stands(evidence) }
 

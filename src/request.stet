@@ -23,15 +23,17 @@ pub Heading is Shown {
   }
 }
 
-pub type Change = record(Observation) | withdraw(number: Int)
+pub type Change = record(Observation) | withdraw(number: Int) | restore(number: Int)
 pub type Question = compare(Layer, Layer) | date(Layer) | span(Layer) | list(Layer?)
 pub type Request = change(Change) | question(Question)
+
+const request_forms = "TAG record ...|withdraw N|restore N|compare A B|date A|span A|list [A]"
 
 const observation_forms =
   "A above|cuts|equals B, A holds FIND from YEAR, or A formed by YEAR per SOURCE"
 
 pub table Mistake | code: Str         | advice: Str {
-  usage           | "usage"           | "TAG record ...|withdraw N|compare A B|date A|span A|list [A]"
+  usage           | "usage"           | request_forms
   several_lines   | "several-lines"   | "a datagram holds one request, on one line"
   observation     | "bad-observation" | observation_forms
   layer           | "bad-layer"       | "a layer's name is 1 to 32 of a-z 0-9 - _ . /"
@@ -74,8 +76,8 @@ pub fn parse(body: [u8]) -> Request fails Mistake {
   verb = words.first() else fail :usage
   match (verb.lower_ascii()[..], words[1..]) {
     ("record", rest) => :change(:record(parse_observation(rest)))
-    ("withdraw", [number]) =>
-      :change(:withdraw(number.trim_prefix("#").parse_digits(10) else fail :usage))
+    ("withdraw", [number]) => :change(:withdraw(parse_number(number)))
+    ("restore", [number]) => :change(:restore(parse_number(number)))
     ("compare", [first, second]) => :question(:compare(parse_layer(first), parse_layer(second)))
     ("date", [layer]) => :question(:date(parse_layer(layer)))
     ("span", [layer]) => :question(:span(parse_layer(layer)))
@@ -83,6 +85,10 @@ pub fn parse(body: [u8]) -> Request fails Mistake {
     ("list", [layer]) => :question(:list(parse_layer(layer)))
     else => fail :usage
   }
+}
+
+fn parse_number(word: Str) -> Int fails Mistake {
+  word.trim_prefix("#").parse_digits(10) else fail :usage
 }
 
 fn parse_observation(words: [Str]) -> Observation fails Mistake {

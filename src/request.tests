@@ -4,6 +4,7 @@ test "any datagram is read, explained or ignored, without a panic" (bytes: List<
     "q@",
     "q ",
     "q withdraw ",
+    "q restore ",
     "q record a ",
     "q record a holds ",
     "q record a formed by ",
@@ -32,6 +33,7 @@ fn requests_about(first: Layer, second: Layer, year: Int) -> List<Text> {
     "record {first} holds coin from {year}",
     "record {first} formed by {year} per map",
     "withdraw 1",
+    "restore 1",
     "compare {first} {second}",
     "date {first}",
     "span {first}",
@@ -88,6 +90,7 @@ test "a request's numbers are read as they were written" (year: Int, number: Siz
   expect parse("record A FORMED By {year} pEr Map  from\t1750 per Roy")
     == :change(:record(:formed_by("a", year, "Map from 1750 per Roy")))
   expect parse("withdraw {each("", "#")}{number}") == :change(:withdraw(number))
+  expect parse("restore {each("", "#")}{number}") == :change(:restore(number))
 }
 
 test "a layer's name is text, and keeps its zeros" {

@@ -5,6 +5,7 @@ import server/rules
 import server/saved_state { Database }
 import ./dating { Bound }
 import ./notebook { Notebook, Site }
+import ./observation { Observation }
 import ./order
 import ./promises { is_answer, is_error, is_report, is_written_as }
 import ./reply { Reply }
@@ -100,10 +101,14 @@ fn answer_again(book: Notebook, asked: Request, revision: Int) -> Reply? {
   site = book.site_at(revision)
   match asked {
     :question(question) => answer(site, question)
-    :change(:record(proposed)) =>
-      :listing("refused", try order.find_conflict(site, proposed), revision)
+    :change(:record(proposed)) => refusal(site, proposed)
+    :change(:restore(number)) => refusal(site, try site.recorded_as(number))
     :change(:withdraw(_)) => none
   }
+}
+
+fn refusal(site: Site, proposed: Observation) -> Reply? {
+  :listing("refused", try order.find_conflict(site, proposed), site.revision)
 }
 
 data Decision { outcome: Outcome, took: Duration }
@@ -146,6 +151,7 @@ fn report(saved: State, change: Change, outcome: Outcome) -> Reply? {
     :recorded(number) => :line("recorded #{number}")
     :refused(revision) => answer_again(saved.notebook, :change(change), revision)
     :withdrawn(number) => :line("withdrawn #{number}")
+    :restored(number) => :line("restored #{number}")
     :missing(number) => :line("missing #{number}")
   }
 }

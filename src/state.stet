@@ -15,6 +15,7 @@ pub type Outcome =
   | refused(revision: Int)
   | withdrawn(number: Int)
   | missing(number: Int)
+  | restored(number: Int)
 
 // A change that was turned down has a receipt too. Otherwise a late copy of it could succeed,
 // after the student had been told that it didn't.
@@ -186,6 +187,7 @@ pub fn State.submit(edit self, tag: Tag, change: Change, max_changes: Size) -> O
   outcome = match change {
     :record(proposed) => @record(proposed)
     :withdraw(number) => @withdraw(number)
+    :restore(number) => @restore(number)
   }
 
   @receipts.insert(tag, Receipt { change, outcome })
@@ -221,4 +223,18 @@ fn State.withdraw(edit self, number: Int) -> Outcome {
   }
 
   if was_found { :withdrawn(number) } else { :missing(number) }
+}
+
+fn State.restore(edit self, number: Int) -> Outcome {
+  wanted = @notebook.site().recorded_as(number) else return :missing(number)
+  already_stands = @notebook.can_withdraw(number)
+  if already_stands { return :restored(number) }
+
+  // What was recorded or restored in its absence may contradict it.
+  if order.find_conflict(@notebook.site(), wanted) is not none {
+    return :refused(@notebook.revision)
+  }
+
+  @notebook.restore(number)
+  :restored(number)
 }
