@@ -824,6 +824,116 @@ test "a restore is refused while what's been recorded since contradicts it" {
   })
 }
 
+test "late copies don't undo a restore, or redo one" {
+  with_server(() => {
+    exchanges = [
+      ("a1 restore 1", "a1: missing #1"),
+      ("a2 record a above b", "a2: recorded #1"),
+      ("a3 record a above b", "a3: recorded #2"),
+      ("a4 restore 1", "a4: restored #1"),
+      ("a5 withdraw 1", "a5: withdrawn #1"),
+      ("a6 restore 1", "a6: restored #1"),
+      ("a7 withdraw 1", "a7: withdrawn #1"),
+      ("a8 withdraw 2", "a8: withdrawn #2"),
+      ("a9 restore 2", "a9: restored #2"),
+    ]
+    for (asked, reply) in exchanges { expect send(asked) == reply }
+    for (asked, reply) in exchanges {
+      expect send(asked) == reply
+      expect send("q list") == "q: observations (1)\n#2 a above b"
+    }
+  })
+}
+
+test "every decided restore counts toward the limit, and its repeats don't" {
+  with_flags(["--max-changes", "7"], () => {
+    record_all(["a above b"])
+    expect send("w withdraw 1") == "w: withdrawn #1"
+    expect send("r record b above a") == "r: recorded #3"
+    for _ in 0..2 {
+      expect send("a1 restore 1") == "a1: refused (1)\n#3 b above a"
+      expect send("a2 restore 2") == "a2: missing #2"
+      expect send("a3 restore 3") == "a3: restored #3"
+    }
+
+    expect send("a4 record c above d") == "a4: recorded #4"
+    expect send("a5 record d above e").starts_with("a5: error full ")
+  })
+}
+
+test "a later page or a repeated refusal doesn't gain what's been restored since" {
+  with_server(() => {
+    chain = List.filled_by(150, i => "{i} above {i + 1}")
+    record_all(chain + ["0 cuts 150"])
+    expect send("w withdraw 151") == "w: withdrawn #151"
+    asked = each("compare 0 150", "record 150 above 0", "list")
+    first_page = send("q {asked}")
+
+    expect send("r restore 151") == "r: restored #151"
+    power_loss()
+    start([])
+    expect read_on(first_page, asked) == numbered(chain)
+    if asked.starts_with("record") { expect send("q {asked}") == first_page }
+    expect send("later compare 0 150") == "later: younger (1)\n#151 0 cuts 150"
+  })
+}
+
+test "a refused restore has pages, and asking for one restores nothing" {
+  with_server(() => {
+    chain = List.filled_by(150, i => "{i} above {i + 1}")
+    record_all(chain)
+    expect send("a withdraw 120") == "a: withdrawn #120"
+    expect send("b record 150 above 0") == "b: recorded #152"
+    expect send("c withdraw 152") == "c: withdrawn #152"
+    expect send("d restore 120") == "d: restored #120"
+    first_page = send("e restore 152")
+    expect first_page.starts_with("e: refused (150)\n") and first_page.contains("\nmore e@154.")
+
+    expect send("f withdraw 120") == "f: withdrawn #120"
+    expect read_on(first_page, "restore 152") == numbered(chain)
+    for revision in [150, 152, 153, 155, 156] {
+      expect send("g@{revision}.0 restore 152").contains(": error bad-page ")
+    }
+
+    expect send("q list 0") == "q: observations (1)\n#1 0 above 1"
+  })
+}
+
+test "when two restores and a new observation close a loop at once, just one is refused" {
+  changes = ["restore 1", "restore 2", "record c above a"]
+  with_server(() => {
+    record_all(["a above b", "b above c"])
+    for number in 1..=2 {
+      expect send("w{number} withdraw {number}").contains(": withdrawn #")
+    }
+
+    replies = simulate(only: [], () => tasks.map_index(3, i => {
+      send("t{i} {changes[i]}", tablet: "tablet-{i}")
+    }))
+
+    expect replies.count(reply => reply.contains(": refused (2)\n")) == 1
+    expect send("q list").starts_with("q: observations (2)\n")
+  })
+}
+
+test "whatever fails, a confirmed restore is kept, and its copies count once" {
+  with_server(() => {
+    record_all(["a above b"])
+    expect send("w withdraw 1") == "w: withdrawn #1"
+    replies = simulate(() => tasks.map_index(2, i => send("r restore 1", tablet: "copy-{i}")))
+    power_loss()
+    start([])
+
+    if replies.has("r: restored #1") {
+      expect send("q list") == "q: observations (1)\n#1 a above b"
+    }
+
+    expect send("r restore 1") == "r: restored #1"
+    expect send("q@2.0 list") == "q@2.0: observations (0)"
+    expect send("n record b above c") == "n: recorded #4"
+  })
+}
+
 // A data folder from a build that took any find, without the store's padding. No later build can
 // write it again.
 const false_dates = embed "golden/false-dates/"
