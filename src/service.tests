@@ -14,13 +14,16 @@ type Verb = above | cuts | equals
 type Fact = pair(Spot, Verb, Spot) | coin(Spot, year: i8) | map(Spot, year: i8)
 
 // Each number picks one of the things that came earlier. A `tie` matches the latest coin so far,
-// and an `echo` gives a coin or a map the year of any other.
+// and an `echo` gives a coin or a map the year of any other. An `overrule` withdraws a fact,
+// records its opposite, and then asks for it back.
 type Step =
   | observe(Fact)
   | relate(Spot, Verb, Spot)
   | tie(Spot)
   | echo(Spot, u8, is_coin: Bool)
   | take_back(u8)
+  | bring_back(u8, is_withdrawn: Bool)
+  | overrule(u8)
   | resend(u8)
 
 fn Fact.words(self) -> Text {
@@ -28,6 +31,14 @@ fn Fact.words(self) -> Text {
     :pair(first, verb, second) => "{first.name} {verb.name} {second.name}"
     :coin(spot, year) => "{spot.name} holds coin from {year}"
     :map(spot, year) => "{spot.name} formed by {year} per map"
+  }
+}
+
+fn Fact.opposite(self) -> Fact {
+  match self {
+    :pair(first, _, second) => :pair(second, :above, first)
+    :coin(spot, _) => :map(spot, -128)
+    :map(spot, _) => :coin(spot, 127)
   }
 }
 
@@ -212,7 +223,7 @@ type Day {
   state: State,
   revision: Int = 0,
   facts: Map<Int, Fact> = Map(),
-  withdrawn: Set<Int> = Set(),
+  withdrawn: Map<Int, Fact> = Map(),
   sent: List<(Change, Text)> = [],
 }
 
@@ -245,24 +256,46 @@ fn Day.observe(edit self, fact: Fact) {
     return
   }
 
-  (verdict, conflict) = model.read_reply(reply)
+  model.check_refusal(fact, reply)
+}
+
+fn Model.check_refusal(self, fact: Fact, reply: Str) {
+  (verdict, conflict) = @read_reply(reply)
   expect verdict == "refused" and not model_of(conflict).allows(fact)
   match fact {
-    :pair(x, _, y) if model.age(x, y) == "younger" => model.check_order_lines(x, y, conflict)
-    :pair(x, _, y) => model.check_order_lines(y, x, conflict)
-    :coin(x, _) => model.check_latest_lines(x, conflict)
-    :map(x, _) => model.check_earliest_lines(x, conflict)
+    :pair(x, _, y) if @age(x, y) == "younger" => @check_order_lines(x, y, conflict)
+    :pair(x, _, y) => @check_order_lines(y, x, conflict)
+    :coin(x, _) => @check_latest_lines(x, conflict)
+    :map(x, _) => @check_earliest_lines(x, conflict)
   }
 }
 
 fn Day.take_back(edit self, number: Int) {
-  if @facts.swap_remove(number) is not none {
+  if @facts.swap_remove(number) is some(fact) {
     @revision += 1
-    @withdrawn.add(number)
+    @withdrawn[number] = fact
   }
 
   verdict = if @withdrawn.has(number) { "withdrawn" } else { "missing" }
   expect @send(:withdraw(number)) == "q: {verdict} #{number}\n"
+}
+
+fn Day.bring_back(edit self, number: Int) {
+  reply = @send(:restore(number))
+  if @withdrawn.get(number) is some(fact) {
+    model = Model(@facts)
+    if not model.allows(fact) {
+      model.check_refusal(fact, reply)
+      return
+    }
+
+    @revision += 1
+    @facts[number] = fact
+    _ = @withdrawn.swap_remove(number)
+  }
+
+  verdict = if @facts.has(number) { "restored" } else { "missing" }
+  expect reply == "q: {verdict} #{number}\n"
 }
 
 fn Day.take_step(edit self, step: Step) {
@@ -284,6 +317,17 @@ fn Day.take_step(edit self, step: Step) {
       @observe(if is_coin { :coin(spot, year) } else { :map(spot, year) })
     }
     :take_back(pick) => @take_back(Int(pick) % (@sent.size + 2))
+    :bring_back(pick, true) if not @withdrawn.is_empty() =>
+      @bring_back(@withdrawn.keys()[Int(pick) % @withdrawn.size])
+    :bring_back(pick, _) => @bring_back(Int(pick) % (@sent.size + 2))
+    :overrule(pick) => {
+      if @facts.is_empty() { return }
+      number = @facts.keys()[Int(pick) % @facts.size]
+      opposite = @facts[number].opposite()
+      @take_back(number)
+      @observe(opposite)
+      @bring_back(number)
+    }
     :resend(pick) => {
       if @sent.is_empty() { return }
       position = Int(pick) % @sent.size
@@ -293,7 +337,7 @@ fn Day.take_step(edit self, step: Step) {
   }
 }
 
-test "every answer agrees with the model, and follows from what it cites" (steps: [Step; 30]) {
+test "every answer agrees with the model, and follows from what it cites" (steps: [Step; 36]) {
   var day = Day { state: State() }, history = Map<Int, Model>()
   for step in steps {
     day.take_step(step)
