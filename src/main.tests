@@ -974,6 +974,37 @@ test "an older folder's find counts at the year that was saved, until it's withd
   })
 }
 
+// The same folder, after the last build without `restore` had added #3 and #4, withdrawn all four,
+// and added #9.
+const withdrawn_folder = embed "golden/withdrawn/"
+
+test "what an older folder had withdrawn can be restored, even a find that wouldn't be taken now" {
+  scenarios.run(main, autostart: false, () => {
+    for (name, bytes) in withdrawn_folder { write_file("data/{name}", bytes) }
+    start(["--listen", "127.0.0.1:8090"])
+
+    expect send("r restore 1") == "r: refused (1)\n#9 1 formed by 2100 per map"
+    expect send("w withdraw 9") == "w: withdrawn #9"
+    for number in reverse 1..=4 {
+      expect send("r{number} restore {number}") == "r{number}: restored #{number}"
+    }
+
+    power_loss()
+    start([])
+    expect send("w3 withdraw 3") == "w3: withdrawn #3"  // This is a late copy.
+    expect read_on(send("q list"), "list") == [
+      "#1 1 holds coin from 3300",
+      "#2 2 holds coin from 330 and pot from 100",
+      "#3 3 above 4",
+      "#4 3 formed by 79 per Pliny",
+    ]
+    expect send("q date 1") == "q: not-before 3300 (1)\n#1 1 holds coin from 3300"
+    expect send("q span 4") == "q: not-after 79 (2)\n#4 3 formed by 79 per Pliny\n#3 3 above 4"
+    expect send("q@8.0 list") == "q@8.0: observations (0)"
+    expect send("z record 1 holds coin from 3300").starts_with("z: error bad-year ")
+  })
+}
+
 test "noise, an oversized datagram and the server's own replies get no reply" {
   with_server(() => {
     expect send([0, 1, 0xff]) == ""

@@ -1,0 +1,2 @@
+
+1348479661 4406 14 2 1724
