@@ -37,6 +37,7 @@ fn try_sequence(port: net.Port, socket: net.Socket) {
     "q@99999.99998: not-before 330 (99999)\n#99999 {depth} holds coin from 330\n",
   )
   check_reply(socket, "w withdraw 50000", "w: withdrawn #50000\n")
+  check_reply(socket, "undo restore 50000", "undo: error full ")
   check_reply(socket, "q date 0", "q: unknown (0)\n")
   if exec.stop(restarted, :term, 30s) is not :exited(0) { panic("the server didn't stop cleanly") }
 }
@@ -68,6 +69,13 @@ fn try_years(port: net.Port, socket: net.Socket) {
   check_reply(socket, "w withdraw 50000", "w: withdrawn #50000\n")
   check_reply(socket, "q compare pit 99490", "q: unknown (0)\n")
   check_reply(socket, "clash record 99490 equals pit", "clash: refused (99492)\n")
+
+  check_reply(socket, "join record 99490 equals pit", "join: recorded #99994\n")
+  check_reply(socket, "too-soon restore 50000", "too-soon: refused (99492)\n")
+  check_reply(socket, "part withdraw 99994", "part: withdrawn #99994\n")
+  check_reply(socket, "undo restore 50000", "undo: restored #50000\n")
+  check_reply(socket, "q compare pit 99490", "q: younger (99492)\n")
+  check_reply(socket, "too-soon restore 50000", "too-soon: refused (99492)\n")
   if exec.stop(server, :term, 30s) is not :exited(0) { panic("the server didn't stop cleanly") }
 }
 
