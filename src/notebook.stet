@@ -40,19 +40,31 @@ pub Notebook is store.Tables
 
 pub fn Notebook.new() -> Notebook { Notebook {} }
 
-// No entry speaks of a revision that's still to come.
+// No entry speaks of a revision that's still to come, and no absence outlasts its last restore.
 pub spec fn Notebook.is_well_formed(self) -> Bool {
-  every number: Int {
+  (every number: Int {
     if @entries.row(number) is some(entry) {
-      number <= @revision and if entry.withdrawn_at is some(at) { at <= @revision }
+      number <= @revision
+        and (if entry.withdrawn_at is some(at) { at <= @revision })
+        and if entry.restored_at is some(last) { last <= @revision }
     }
-  }
+  })
+    and every number: Int, restored_at: Int {
+      if @absences.row((number, restored_at)) is not none {
+        @entries.row(number) is some(entry)
+          and entry.restored_at is some(last)
+          and restored_at <= last
+      }
+    }
 }
 
 pub spec fn Notebook.keeps_history_of(self, earlier: Notebook) -> Bool {
   earlier.revision <= @revision
     and (every number: Int {
       if earlier.site().has_used(number) { @site().has_used(number) }
+    })
+    and (every evidence: Evidence {
+      if earlier.site().has_recorded(evidence) { @site().has_recorded(evidence) }
     })
     and every revision: Int, evidence: Evidence {
       if revision <= earlier.revision {
@@ -110,6 +122,15 @@ pub fn Notebook.withdraw(edit self, number: Int) -> Bool {
 
 // Changes nothing unless that observation is withdrawn.
 pub fn Notebook.restore(edit self, number: Int) {
+  claim if (old self).is_well_formed() { @is_well_formed() and @keeps_history_of(old self) }
+  claim if (old self).is_well_formed() {
+    every evidence: Evidence {
+      @site().stands(evidence)
+        == ((old self).site().stands(evidence)
+          or (evidence.number == number and (old self).site().has_recorded(evidence)))
+    }
+  }
+
   entry = @entries.get(number) else return
   withdrawn_at = entry.withdrawn_at else return
   @revision += 1
@@ -135,6 +156,12 @@ pub spec fn Site.has_used(self, number: Int) -> Bool {
   number <= @revision and @notebook.entries.row(number) is not none
 }
 
+// This observation had been recorded by this revision, whether or not it stands.
+pub spec fn Site.has_recorded(self, evidence: Evidence) -> Bool {
+  entry = @notebook.entries.row(evidence.number) else return false
+  entry.observation == evidence.observation and evidence.number <= @revision
+}
+
 spec fn Site.is_current(self, number: Int, entry: Entry) -> Bool {
   number <= @revision
     and (if entry.withdrawn_at is some(at) { @revision < at })
@@ -150,6 +177,9 @@ spec fn Site.is_absent(self, number: Int) -> Bool {
 
 // Returns what had been recorded under that number by this revision, whether or not it stands.
 pub fn Site.recorded_as(self, number: Int) -> Observation? {
+  claim (result is not none) == @has_used(number)
+  claim if result is some(observation) { @has_recorded(Evidence { number, observation }) }
+
   if number > @revision { return none }
   @notebook.entries.get(number)?.observation
 }
@@ -205,9 +235,15 @@ fn Site.standing(self, rows: [(Int, Entry)]) -> List<Evidence> {
 
 // Returns true if the observation was withdrawn at this revision, and a later one brought it back.
 fn Site.awaits_restore(self, number: Int, entry: Entry) -> Bool {
+  claim result == (entry.restored_at is some(at) and @revision < at and @is_absent(number))
+
   last = entry.restored_at else return false
   if last <= @revision { return false }
 
   absences = @notebook.absences.all().under(number).to_list()
+  prove every (key, withdrawn_at) in absences {
+    key.0 == number and @notebook.absences.row((number, key.1)) == withdrawn_at
+  }
+
   absences.any((((_, restored_at), withdrawn_at)) => withdrawn_at <= @revision < restored_at)
 }

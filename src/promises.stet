@@ -2,11 +2,11 @@
 import ./dating { Bound, is_earliest, is_latest }
 import ./meaning { descends, has_find_from, has_formed_by, is_chain }
 import ./notebook { Notebook, Site }
-import ./observation { Evidence, Layer }
+import ./observation { Evidence, Layer, Observation }
 import ./order { is_contradicted_by, is_unordered, shows_older }
 import ./reply { Reply }
 import ./request { Change, Heading, Mistake, Question }
-import ./state { Outcome }
+import ./state { Outcome, proposes }
 
 // The reply is right for this site, and names its revision for the later pages.
 pub spec fn is_answer(reply: Reply, question: Question, site: Site) -> Bool {
@@ -79,11 +79,14 @@ pub spec fn is_report(reply: Reply, change: Change, outcome: Outcome, book: Note
   match (outcome, reply) {
     (:recorded(number), :line(text)) => text == "recorded #{number}"
     (:withdrawn(number), :line(text)) => text == "withdrawn #{number}"
+    (:restored(number), :line(text)) => text == "restored #{number}"
     (:missing(number), :line(text)) => text == "missing #{number}"
     (:refused(decided_at), :listing(verdict, chain, revision)) => verdict == "refused"
       and revision == decided_at
-      and change is :record(proposed)
-      and is_contradicted_by(book.site_at(revision), proposed, chain)
+      and any proposed: Observation {
+        site = book.site_at(revision)
+        proposes(change, site, proposed) and is_contradicted_by(site, proposed, chain)
+      }
     else => false
   }
 }

@@ -54,9 +54,22 @@ spec fn was_always_consistent(book: Notebook) -> Bool {
 // A refusal names a revision of the site that does contradict the observation.
 spec fn has_grounds(book: Notebook, change: Change, outcome: Outcome) -> Bool {
   :refused(revision) = outcome else return true
-  revision <= book.revision
-    and change is :record(proposed)
-    and not order.is_uncontradicted(book.site_at(revision), proposed)
+  revision <= book.revision and is_contradicted(change, book.site_at(revision))
+}
+
+spec fn is_contradicted(change: Change, site: Site) -> Bool {
+  any proposed: Observation {
+    proposes(change, site, proposed) and not order.is_uncontradicted(site, proposed)
+  }
+}
+
+// The change asks for this observation to stand.
+pub spec fn proposes(change: Change, site: Site, observation: Observation) -> Bool {
+  match change {
+    :record(proposed) => proposed == observation
+    :restore(number) => site.has_recorded(Evidence { number, observation })
+    :withdraw(_) => false
+  }
 }
 
 pub proof fn new_state_is_valid() { claim State {}.is_valid() }
@@ -72,7 +85,8 @@ pub State is saved_state.Stored {
       if before.receipts.row(tag) is some(receipt) { after.receipts.row(tag) == receipt }
     }
 
-    // Nor can it add an observation that would give a false date. Older data may hold such a find.
+    // Nor can it add a new observation that would give a false date. Older data may hold such a
+    // find, and that can be restored like any other.
     proved require if before.is_valid() {
       adds_only_credible(before.notebook.site(), after.notebook.site())
     }
@@ -81,7 +95,9 @@ pub State is saved_state.Stored {
 
 spec fn adds_only_credible(before: Site, after: Site) -> Bool {
   every evidence: Evidence {
-    if after.stands(evidence) and not before.stands(evidence) { is_credible(evidence.observation) }
+    if after.stands(evidence) and not before.has_recorded(evidence) {
+      is_credible(evidence.observation)
+    }
   }
 }
 
@@ -106,15 +122,24 @@ spec fn is_carried_out(change: Change, outcome: Outcome, before: Site, after: Si
         after.stands(evidence)
           == (before.stands(evidence) or evidence == Evidence { number, observation: proposed })
       }
-    (:record(proposed), :refused(revision)) => identical(after, before)
-      and revision == before.revision
-      and not order.is_uncontradicted(before, proposed)
+    (_, :refused(revision)) =>
+      identical(after, before) and revision == before.revision and is_contradicted(change, before)
     (:withdraw(asked), :withdrawn(number)) => asked == number
       and before.has_used(number)
       and every evidence: Evidence {
         after.stands(evidence) == (before.stands(evidence) and evidence.number != number)
       }
-    (:withdraw(asked), :missing(number)) =>
+    (:restore(asked), :restored(number)) => asked == number
+      and before.has_used(number)
+      and every evidence: Evidence {
+        after.stands(evidence)
+          == if evidence.number == number {
+            before.has_recorded(evidence)
+          } else {
+            before.stands(evidence)
+          }
+      }
+    (:withdraw(asked) | :restore(asked), :missing(number)) =>
       asked == number and not before.has_used(number) and identical(after, before)
     else => false
   }
@@ -150,6 +175,25 @@ pub fn State.submit(edit self, tag: Tag, change: Change, max_changes: Size) -> O
 
   claim if (old self).is_valid() and (old @receipts).row(tag) is none and succeeds {
     is_carried_out(change, result, (old @notebook).site(), @notebook.site())
+  }
+
+  // A restore brings back the very words that stood under that number, however long ago.
+  claim if (old self).is_valid() and (old @receipts).row(tag) is none and succeeds {
+    every revision: Int, evidence: Evidence {
+      if result == :restored(evidence.number)
+          and (old @notebook).site_at(revision).stands(evidence) {
+        @notebook.site().stands(evidence)
+      }
+    }
+  }
+
+  // Restoring what already stands is never refused, and doesn't even use up a number.
+  claim if (old self).is_valid() and (old @receipts).row(tag) is none and succeeds {
+    every evidence: Evidence {
+      if change == :restore(evidence.number) and (old @notebook).site().stands(evidence) {
+        result == :restored(evidence.number) and identical(@notebook, old @notebook)
+      }
+    }
   }
 
   // With no room, only the withdrawal of an observation that stands is decided.
@@ -226,6 +270,11 @@ fn State.withdraw(edit self, number: Int) -> Outcome {
 }
 
 fn State.restore(edit self, number: Int) -> Outcome {
+  claim if (old self).is_valid() { @is_valid() }
+  claim if (old self).is_valid() {
+    is_carried_out(:restore(number), result, (old @notebook).site(), @notebook.site())
+  }
+
   wanted = @notebook.site().recorded_as(number) else return :missing(number)
   already_stands = @notebook.can_withdraw(number)
   if already_stands { return :restored(number) }
@@ -236,5 +285,10 @@ fn State.restore(edit self, number: Int) -> Outcome {
   }
 
   @notebook.restore(number)
+  prove if (old self).is_valid() { @is_valid() } by {
+    order.addition_is_consistent((old @notebook).site(), @notebook.site(), wanted)
+    next_revision_is_valid(old self, self)
+  }
+
   :restored(number)
 }
