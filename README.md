@@ -12,7 +12,7 @@ A UDP server for a dig. Students record which layers lie above, cut or equal one
 | `--listen HOST:PORT` | | Where to listen. There's no sign-in or encryption, so keep it to the dig's own network |
 | `--data DIR` | `data` | Where the observations are saved. Nothing backs it up (`stet doc BACKUPS`), and a copy that was cut short opens without its later changes |
 | `--max-changes N` | 100,000 | How many changes to keep, counting refused ones. It can be raised at a restart |
-| `--rate N` | 100 | How many datagrams a second to take from one address. The rest are dropped. Each counts once more for every 2,000 observations and withdrawals, as searches get longer |
+| `--rate N` | 100 | How many datagrams a second to take from one address. The rest are dropped. Each counts once more for every 2,000 observations, withdrawals and restores, as searches get longer |
 | `--share PERCENT` | 50 | How much of the server's time one address may take. Once it's more than a second ahead of that, its datagrams are dropped for a while. Tablets behind one gateway count as one address |
 
 To try it, in bash:
@@ -55,10 +55,20 @@ To try it, in bash:
     cy-3: older (2)
     #4 205 holds coin of Constantine from 330
     #6 103 formed by 79 per Pliny
+    $ ask bo-5 restore 3
+    bo-5: refused (4)
+    #4 205 holds coin of Constantine from 330
+    #6 103 formed by 79 per Pliny
+    #2 103 cuts 101
+    #1 101 above 102
+    $ ask cy-4 withdraw 6
+    cy-4: withdrawn #6
+    $ ask bo-6 restore 3
+    bo-6: restored #3
 
 **One faulty tablet can fill `--max-changes`,** which is one limit for the whole site, since tablets may share a gateway. At the defaults, one that keeps making up tags does so in about 17 minutes, and then everyone's new observations get `full`. To recover, stop that tablet, restart the server on the same `--data` with a larger `--max-changes`, and withdraw whatever the tablet wrongly recorded. Withdrawing alone frees no room. Changes that got `full` can then be sent again.
 
-**An older data folder opens as it is.** But once a `formed by` has been recorded or refused, a build from before those can't open it.
+**An older data folder opens as it is,** and what was withdrawn in it can be restored. But once a `formed by` or a `restore` has been decided, even if it was refused, a build from before that request can't open the folder.
 
 **If the disk hangs,** questions may go unanswered too, once 64 changes or repeats are waiting for it.
 
@@ -72,6 +82,7 @@ A request is one datagram with one line of UTF-8 text, of up to 4,096 bytes. It 
 | `record A holds FIND from YEAR` | `recorded #N`, or `refused (COUNT)` and A's latest lines if YEAR is after its latest year |
 | `record A formed by YEAR per SOURCE` | `recorded #N`, or `refused (COUNT)` and A's earliest lines if YEAR is before its earliest year |
 | `withdraw N` | `withdrawn #N`, or `missing #N` if there never was such an observation |
+| `restore N` | `restored #N`, or `missing #N` if there never was such an observation. If it contradicts what stands by now, `refused (COUNT)` and the lines that a `record` of it would get |
 | `compare A B` | Whether A is `older`, `younger`, `same` or `unknown`, then `(COUNT)` and the chain, or the lines that order them by their years |
 | `date A` | `not-before YEAR (COUNT)` and A's earliest lines, or `unknown (0)` |
 | `span A` | `between EARLIEST and LATEST (COUNT)`, with A's latest lines and then its earliest. With one end it's `not-before YEAR (COUNT)` or `not-after YEAR (COUNT)`, and with neither `unknown (0)` |
@@ -89,13 +100,15 @@ An observation that's in both appears twice in a `span`.
 
 **A clash is refused.** That's any observation that would leave a layer's earliest year greater than its latest. The mistake may be in one of the lines that are named, and not in the new observation. So a find that slipped into an older layer, as down a burrow, may be refused.
 
+**`restore` undoes a withdrawal.** The observation comes back with its old number, its old words and its old place in a list. Anyone may restore anything, any number of times, and restoring one that already stands leaves the site unchanged. One that's refused stays withdrawn, so withdraw whatever is wrong among the lines that are named, and ask again with a new tag. Each `restore` counts toward `--max-changes`. So a server that's at the limit still takes a withdrawal, but can't undo it until the limit is raised.
+
 **Record one find at a time.** A new find gets `several-years` if FIND has the word `from`, in any capitals, followed by a word that begins with a digit, or with `-` or `+` and a digit. So `sherd from 2 pots` has to be reworded. The rule sees nothing else: `coin of 330 and pot from 100` is still taken, as one find from 100. Punctuation can hide a second year too, since words are split only at ASCII blanks. So `coin (from 330) and pot from 100` is taken, and so is one with a no-break space after its first `from`.
 
 **The YEAR of a new find or a `formed by` is from -9999999 to 2100, and not 0.** Any other gets `bad-year`, or `several-years` if a find breaks both rules. A slip that stays in the range, such as 1330 typed for 330, is still taken unless it clashes.
 
-A find that was saved before these two rules still stands, is listed, and dates layers and clashes at its saved year until it's withdrawn, and a late copy under its own tag still gets its first reply.
+A find that was saved before these two rules still stands, is listed, and dates layers and clashes at its saved year until it's withdrawn, and a late copy under its own tag still gets its first reply. It can be restored too.
 
-**If no reply comes, send the same datagram again.** Give each `record` or `withdraw` a tag that has never been used, such as the tablet's name and a counter. It's then carried out once, however often or late it arrives, and every copy gets the first reply. If the order of two requests matters, wait for the first one's reply. Give each question a new tag too, or a late reply to an earlier one could be taken for its answer.
+**If no reply comes, send the same datagram again.** Give each `record`, `withdraw` or `restore` a tag that has never been used, such as the tablet's name and a counter. It's then carried out once, however often or late it arrives, and every copy gets the first reply. If the order of two requests matters, wait for the first one's reply. Give each question a new tag too, or a late reply to an earlier one could be taken for its answer.
 
 **A reply is at most 1,200 bytes.** If there's more, its last line is like `more ann-6@150.66`. Send the same request with that word in place of the tag. All of the pages describe the site as it was for the first.
 
@@ -106,10 +119,11 @@ A find that was saved before these two rules still stands, is listed, and dates 
 The proofs begin once a request's words have been read, and go on to the bytes that are handed to the socket.
 
 **What's saved**
-- No change leaves a layer older than itself, or with an earliest year greater than its latest. An observation is refused as a contradiction exactly when it would.
+- No change leaves a layer older than itself, or with an earliest year greater than its latest. An observation, whether new or restored, is refused as a contradiction exactly when it would.
 - An accepted observation gets a number that has never been used. A withdrawal removes that observation and no other. It's answered `missing` exactly when there never was one, and then the site is unchanged.
+- A restore brings back the words that stood under that number, and brings back, removes or alters no other observation. Everything below about standing observations then holds for it too. One that already stands gets `restored`, and `missing` is the answer exactly when there never was one. Those two and a refusal leave the site unchanged.
 - A change is made as it was read, under its own tag. A repeat changes nothing and has the first one's outcome, and a different change under that tag is turned down. A question, a mistake or a later page makes no change.
-- No change adds a find or a `formed by` whose year is 0 or outside -9999999 to 2100, or a find in whose description a second year was spotted. Spotting one is only tested. Such an observation uses up no tag, number or room.
+- No change records a new find or `formed by` whose year is 0 or outside -9999999 to 2100, or a find in whose description a second year was spotted. Spotting one is only tested. Such an observation uses up no tag, number or room.
 - Any other new change is decided if there's room under `--max-changes`, which counts every decided change. With no room, only the withdrawal of a standing observation is.
 - No change alters a saved outcome, or the earlier states that pages and refusals are read from.
 
@@ -134,14 +148,14 @@ The proofs begin once a request's words have been read, and go on to the bytes t
 ## What's only tested
 
 - Reading requests, tags and `more` words, writing the tag that begins a reply, and the errors' codes.
-- That a data folder from before the rules on years still opens, with all of its finds.
+- That a data folder from before the rules on years still opens, with all of its finds, and that what an older build withdrew can be restored.
 - That searches end, that a chain has the fewest observations, that of several finds or `formed by`s with one year the nearest is named, and that a list is in order with nothing twice. These, and each change's reply, are compared with a slow model on random sites.
 - That the pages of one reply come from the same lines, that a refusal's later pages can be had, and that a repeated refusal names the same lines as the first.
 - That confirmed changes and refusals survive crashes, power cuts and a failing disk, and that tablets can send at the same time.
 - The flags and their defaults, and raising `--max-changes` at a restart.
 - That each address has its own rate, and that datagrams weigh more on a large site.
 - That an address which floods the server gets about its share of the time, while another's questions are all answered, and that nobody is charged for a slow disk. Others can still wait a few seconds for what it has queued, and the search for a change that couldn't be saved isn't charged.
-- The built server on one sequence of nearly 100,000 layers, with and without a `formed by`. A request takes time in proportion to what lies beneath its layers, which on such a site is up to about 0.6 s. Once a `formed by` stands, what lies above them counts too, even for a find, and the slowest request that was tried by hand took 1.7 s. Other requests wait meanwhile.
+- The built server on one sequence of nearly 100,000 layers, with and without a `formed by`. A request takes time in proportion to what lies beneath its layers, which on such a site is up to about 0.6 s. Once a `formed by` stands, what lies above them counts too, even for a find, and the slowest request that was tried by hand took 1.7 s. A restore makes the same searches as a `record`. Other requests wait meanwhile.
 
 ## The code
 
