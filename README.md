@@ -116,32 +116,35 @@ A find that was saved before these two rules still stands, is listed, and dates 
 
 ## What's proved
 
-The proofs begin once a request's words have been read, and go on to the bytes that are handed to the socket.
+The proofs begin once a request's words have been read, and go on to the bytes that are handed to the socket. A *change* is a `record`, `withdraw` or `restore`. It's *decided* when it gets an *outcome*, which is `recorded`, `withdrawn`, `restored`, `missing` or `refused`.
 
 **What's saved**
 - No change leaves a layer older than itself, or with an earliest year greater than its latest. An observation, whether new or restored, is refused as a contradiction exactly when it would.
-- An accepted observation gets a number that has never been used. A withdrawal removes that observation and no other. It's answered `missing` exactly when there never was one, and then the site is unchanged.
-- A restore brings back the words that stood under that number, and brings back, removes or alters no other observation. Everything below about standing observations then holds for it too. One that already stands gets `restored`, and `missing` is the answer exactly when there never was one. Those two and a refusal leave the site unchanged.
+- A newly recorded observation gets a number that has never been used.
+- `withdraw N` removes observation N and no other.
+- `restore N` brings back observation N in its old words, unless it's refused, and touches no other. N then counts as evidence like any other observation. If N already stands, the answer is `restored` and the site is unchanged.
+- The answer to either is `missing` exactly when there never was an observation N. A change that's `missing` or `refused` leaves the site unchanged.
 - A change is made as it was read, under its own tag. A repeat changes nothing and has the first one's outcome, and a different change under that tag is turned down. A question, a mistake or a later page makes no change.
 - No change records a new find or `formed by` whose year is 0 or outside -9999999 to 2100, or a find in whose description a second year was spotted. Spotting one is only tested. Such an observation uses up no tag, number or room.
 - Any other new change is decided if there's room under `--max-changes`, which counts every decided change. With no room, only the withdrawal of a standing observation is.
-- No change alters a saved outcome, or the earlier states that pages and refusals are read from.
+- No change alters a saved outcome, or the earlier states of the site, which later pages and repeated refusals are read from.
 
 **What the student reads**
-- Each `older`, `younger` or `same` has an unbroken chain of standing observations that says so. Only if there's no chain either way are two layers ordered by their years, with the lines for both. The answer is `unknown` exactly when neither layer's lying above the other would be a contradiction.
+- Each `older`, `younger` or `same` comes with standing observations that say so. They're an unbroken chain if one connects the two layers. Otherwise they show that one layer's latest year is less than the other's earliest. The answer is `unknown` exactly when neither layer's lying above the other would be a contradiction.
 - A layer's date is that of the latest find in it, level with it or beneath it, and the chain leads to that find. With no such find it's `unknown`.
 - A layer's latest year is the smallest of the `formed by`s on it, level with it or above it, and the chain leads down from that one. A `span` gives just the ends that the layer has, each with its lines.
 - A `list` has all of the standing observations that were asked for, and no others.
 - A change gets an error unless the store says that it's saved, and then gets its outcome. A refusal's lines stood when it was decided, and do contradict it. Such lines are found again for any saved refusal, whatever has changed since.
-- A reply is at most 1,200 bytes, and goes only to the sender. A page that stops short has at least one observation, and its `more` line names the same revision and the very next observation. A later page of a question is answered from the revision that it names.
+- A reply is at most 1,200 bytes, and goes only to the sender. A page that stops short has at least one observation, and its `more` line points to the very next one, in the same state of the site. A later page of a question is answered from that state.
 - If what the students recorded is true, so is every order and date that they're given, and no true observation is called a contradiction, even if the layers formed in one year.
 
 **Each address's share**
-- A datagram is checked against its own address's share, and charged to no other. A charge to one address never changes whether another's share lets it in. How much is charged is only tested.
-- The shares are set up with the number that was read from `--share`.
+- A datagram is checked against its own address's share, and charged to no other. Charging one address never uses up another's share.
+- The number that was read from `--share` is handed to the code that keeps the shares. How much is charged, and that an address is really held to that percentage, are only tested.
 
 **Where the proofs stop**
-- They assume that the store works as documented, and that only this program has written its data. In particular, once the store has confirmed a change it has to show it. A refusal relies on that, and is checked at run time: if its chain weren't found, that request would panic and get no reply.
+- They assume that the store works as documented, and that the data folder is just as this program wrote it. If a copy that was cut short opens, it has forgotten its later changes, and gives out their numbers again.
+- They assume that the store shows a change once it has confirmed it. Each refusal checks that at run time: if its lines weren't found, that request would panic and get no reply.
 - They're about requests that finish, and don't say that a reply is sent. A server that's short of memory drops questions, and logs why.
 - The claims use the code's own way of reading a request, and of writing the tag that begins a reply. They don't say which error is sent for a mistake.
 
@@ -154,7 +157,7 @@ The proofs begin once a request's words have been read, and go on to the bytes t
 - That confirmed changes and refusals survive crashes, power cuts and a failing disk, and that tablets can send at the same time.
 - The flags and their defaults, and raising `--max-changes` at a restart.
 - That each address has its own rate, and that datagrams weigh more on a large site.
-- That an address which floods the server gets about its share of the time, while another's questions are all answered, and that nobody is charged for a slow disk. Others can still wait a few seconds for what it has queued, and the search for a change that couldn't be saved isn't charged.
+- That an address which floods the server gets about its share of the time, while another's questions are all answered, and that nobody is charged for a slow disk. The test for those questions sends up to 1,000 datagrams a second, on 5,000 layers. At 10,000 a second on 99,000 layers, tried by hand, a quarter of the others' questions were lost. Others can also wait a few seconds for what a flood has queued, and the search for a change that couldn't be saved isn't charged.
 - The built server on one sequence of nearly 100,000 layers, with and without a `formed by`. A request takes time in proportion to what lies beneath its layers, which on such a site is up to about 0.6 s. Once a `formed by` stands, what lies above them counts too, even for a find, and the slowest request that was tried by hand took 1.7 s. A restore makes the same searches as a `record`. Other requests wait meanwhile.
 
 ## The code
