@@ -1,8 +1,7 @@
 # Notes
 
 ## Open questions
-- **What should `restore` do when the observation contradicts what stands by now?** Its ticket doesn't say, and bringing it back would break rule 1 or 10. So it's `refused` with the lines that a `record` of it would get, and stays withdrawn.
-- **Should a withdrawn find from before rule 8, such as `coin from 3300`, be restorable?** It is, since it isn't new, and the ticket says that what was withdrawn in today's folders can be restored. It then dates layers at its saved year again.
+None.
 
 ## Rules that must always hold
 1. No layer is ever older than itself. An observation that would make it so, whether new or restored, is refused with the chain that it contradicts. Only that, or a clash of dates (rule 10), is called a contradiction.
@@ -32,6 +31,8 @@
 - Only a change that was decided uses up its tag. A question, a mistake or a change that got `full` doesn't. Capitals do matter in a tag.
 - Observations' numbers are never reused, and skip one each time that an observation is withdrawn or brought back.
 - `withdraw` and `restore` take `3` or `#3`. `withdraw` says `withdrawn` if it already was, and `restore` says `restored` if it already stands.
+- A `restore` that contradicts what stands is refused as a `record` of it would be, and the observation stays withdrawn.
+- A withdrawn observation that would be a mistake if it were new, such as `coin from 3300`, can be restored.
 - A restore doesn't rewrite the past. The later pages of a reply, or a repeated refusal, from while the observation was withdrawn still leave it out.
 - Line breaks before and after a request are ignored. One inside it, even in a find's description or a source, gets `several-lines`.
 - A year that's out of range, in a find or a `formed by`, or a find's second year, is checked in its turn among the changes. So it gets `tag-reused` under another change's tag, gets its own error on a full server, and waits behind changes that a slow disk is holding up.
