@@ -599,6 +599,34 @@ test "a mistake in a `formed by` is explained, and uses up no tag or room" {
   })
 }
 
+test "a stray full stop doesn't hide a contradiction" {
+  with_server(() => {
+    for slip in [
+      "1 above 2.",
+      "2. cuts 1",
+      "1 equals .",
+      "2. above 2.",
+      "2. holds coin from 60",
+      "2. formed by 79 per Pliny",
+    ] {
+      reply = send("a record {slip}")
+      expect reply.starts_with("a: error bad-layer ") and reply.contains("end in a full stop")
+    }
+
+    var diary = Diary {}
+    diary.check("q1 list", "observations", [])
+    diary.record("a", "1 above 2", 1)
+    diary.check("b record 2 above 1", "refused", [1])
+
+    diary.record("c", "2.1 above .5", 2)
+    diary.record("d", "5 above 6-9", 3)
+    diary.record("e", "2 holds coin frag. from 60", 4)
+    diary.check("q2 compare 1 2.", "unknown", [])
+    expect send("h record 3. holds coin from 3300").starts_with("h: error bad-year ")
+    expect send("a record 1 above 2.").starts_with("a: error tag-reused ")
+  })
+}
+
 test "a span has the ends that are known, each with its lines" {
   with_server(() => {
     record_all(["4 equals 3", "3 formed by 70 per inscription"])
