@@ -5,7 +5,7 @@ import server/saved_state
 import server/store
 import ./meaning
 import ./notebook { Notebook, Site }
-import ./observation { Evidence, Observation }
+import ./observation { Evidence, Layer, Observation }
 import ./order
 import ./request { Change, mentions_year, Mistake, Tag }
 
@@ -85,8 +85,8 @@ pub State is saved_state.Stored {
       if before.receipts.row(tag) is some(receipt) { after.receipts.row(tag) == receipt }
     }
 
-    // Nor can it add a new observation that would give a false date. Older data may hold such a
-    // find, and that can be restored like any other.
+    // Nor can it add a new observation that would give a false date, or that has a full stop after
+    // a layer's name. Older data may hold such a one, and that can be restored like any other.
     proved require if before.is_valid() {
       adds_only_credible(before.notebook.site(), after.notebook.site())
     }
@@ -102,6 +102,12 @@ spec fn adds_only_credible(before: Site, after: Site) -> Bool {
 }
 
 spec fn is_credible(observation: Observation) -> Bool {
+  is_credibly_dated(observation) and every layer: Layer {
+    if observation.mentions(layer) { not layer.ends_with(".") }
+  }
+}
+
+spec fn is_credibly_dated(observation: Observation) -> Bool {
   match observation {
     :relation(_, _, _) => true
     :find(_, description, year) => not mentions_year(description) and is_credible_year(year)
@@ -157,12 +163,14 @@ pub fn State.submit(edit self, tag: Tag, change: Change, max_changes: Size) -> O
     fails Mistake | Full {
   claim if (old self).is_valid() { @is_valid() and @notebook.keeps_history_of(old @notebook) }
 
-  // A new observation that would give a false date is a mistake, whether or not there's room.
+  // A new observation that isn't credible is a mistake, whether or not there's room.
   claim if (old @receipts).row(tag) is none and is_doubtful(change) {
     if change is :record(:find(_, description, _)) and mentions_year(description) {
       fails Mistake.several_years
-    } else {
+    } else if change is :record(proposed) and not is_credibly_dated(proposed) {
       fails Mistake.year
+    } else {
+      fails Mistake.layer
     }
   }
 

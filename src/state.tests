@@ -1,7 +1,8 @@
-// Tries whole kinds of new dates, from their words to what's saved.
+// Tries whole kinds of new observations, from their words to what's saved.
+import ./observation { Relation }
 import ./request
 
-// Returns the error's code, or else the year that was saved.
+// Returns the error's code, or else the year or the relation that was saved.
 fn fate_of_observation(words: Str) -> Text {
   var state = State()
   {
@@ -14,7 +15,7 @@ fn fate_of_observation(words: Str) -> Text {
   [saved] = state.notebook.site().all_evidence() else panic("there isn't just one observation")
   match saved.observation {
     :find(_, _, year) | :formed_by(_, year, _) => "{year}"
-    :relation(_, _, _) => panic("it has no year")
+    :relation(_, relation, _) => relation.name
   }
 }
 
@@ -69,6 +70,21 @@ test "a find or a `formed by` is recorded exactly when its year is possible" (dr
     fate = if is_in_range { "{year}" } else { "bad-year" }
     expect fate_of("coin from {year}") == fate
     expect fate_of_observation("a formed by {year} per map from 1750") == fate
+  }
+}
+
+test "a name is recorded, in any place, exactly when it doesn't end in a full stop" (stem: Layer) {
+  relation = each(Relation.all).name
+  for ending in [".", "2", "a", "-", "_", "/"] {
+    name = stem[1..] + ending
+    for (words, saved) in [
+      ("{name} {relation} other", relation),
+      ("other {relation} {name}", relation),
+      ("{name} holds coin frag. from 60", "60"),
+      ("{name} formed by 79 per Pliny.", "79"),
+    ] {
+      expect fate_of_observation(words) == if ending == "." { "bad-layer" } else { saved }
+    }
   }
 }
 
