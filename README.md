@@ -106,7 +106,9 @@ An observation that's in both appears twice in a `span`.
 
 **The YEAR of a new find or a `formed by` is from -9999999 to 2100, and not 0.** Any other gets `bad-year`, or `several-years` if a find breaks both rules. A slip that stays in the range, such as 1330 typed for 330, is still taken unless it clashes.
 
-A find that was saved before these two rules still stands, is listed, and dates layers and clashes at its saved year until it's withdrawn, and a late copy under its own tag still gets its first reply. It can be restored too.
+**A new `record` can't name a layer that ends in a full stop.** So `record 1 above 2.` gets `bad-layer`, unless it also has one of the mistakes above. Questions may still name such a layer. Any other slip in a name makes a new layer, with no warning, and `6-9` is one name and not four layers.
+
+An observation that was saved before these rules still stands, is listed, and counts just as it was saved until it's withdrawn, and a late copy under its own tag still gets its first reply. It can be restored too.
 
 **If no reply comes, send the same datagram again.** Give each `record`, `withdraw` or `restore` a tag that has never been used, such as the tablet's name and a counter. It's then carried out once, however often or late it arrives, and every copy gets the first reply. If the order of two requests matters, wait for the first one's reply. Give each question a new tag too, or a late reply to an earlier one could be taken for its answer.
 

@@ -37,6 +37,13 @@ pub fn Observation.next_layer(self, layer: Layer, direction: Direction) -> Layer
   none
 }
 
+pub fn Observation.layers(self) -> List<Layer> {
+  match self {
+    :relation(first, _, second) => [first, second]
+    :find(layer, _, _) | :formed_by(layer, _, _) => [layer]
+  }
+}
+
 pub spec fn Observation.mentions(self, layer: Layer) -> Bool {
   match self {
     :relation(first, _, second) => layer == first or layer == second

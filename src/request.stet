@@ -32,11 +32,14 @@ const request_forms = "TAG record ...|withdraw N|restore N|compare A B|date A|sp
 const observation_forms =
   "A above|cuts|equals B, A holds FIND from YEAR, or A formed by YEAR per SOURCE"
 
+const layer_rule =
+  "a layer's name is 1 to 32 of a-z 0-9 - _ . / and in a new record can't end in a full stop"
+
 pub table Mistake | code: Str         | advice: Str {
   usage           | "usage"           | request_forms
   several_lines   | "several-lines"   | "a datagram holds one request, on one line"
   observation     | "bad-observation" | observation_forms
-  layer           | "bad-layer"       | "a layer's name is 1 to 32 of a-z 0-9 - _ . /"
+  layer           | "bad-layer"       | layer_rule
   find            | "bad-find"        | "a find is 1 to 200 bytes of printable text"
   source          | "bad-source"      | "a source is 1 to 200 bytes of printable text"
   year            | "bad-year"        | "a year is -9999999 to 2100, negative for BC, and not 0"
@@ -124,13 +127,14 @@ fn parse_formed_by(words: [Str]) -> Observation fails Mistake {
 
 fn parse_layer(word: Str) -> Layer fails Mistake { Layer.of(word.lower_ascii()) else fail :layer }
 
-// Returns what's wrong with an observation that would give a false date. This is only asked of a
-// new change. Older data may hold such finds, so the saved types and `parse` have to take them, or
-// the data wouldn't open and a late copy wouldn't get its first reply.
-pub fn Change.dating_mistake(self) -> Mistake? {
+// Returns what's wrong with an observation that would give a false date, or hide evidence. This is
+// only asked of a new change. Older data may hold such observations, so the saved types and `parse`
+// have to take them, or the data wouldn't open and a late copy wouldn't get its first reply.
+pub fn Change.slip(self) -> Mistake? {
   match self {
     :record(:find(_, description, _)) if mentions_year(description) => :several_years
     :record(:find(_, _, year) | :formed_by(_, year, _)) if not is_possible(year) => :year
+    :record(observation) if observation.layers().any(layer => layer.ends_with(".")) => :layer
     else => none
   }
 }

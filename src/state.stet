@@ -230,7 +230,7 @@ pub fn State.submit(edit self, tag: Tag, change: Change, max_changes: Size) -> O
     return receipt.outcome
   }
 
-  if change.dating_mistake() is some(mistake) { fail mistake }
+  if change.slip() is some(mistake) { fail mistake }
 
   // A wrong observation can always be withdrawn, which at most doubles the receipts.
   is_correction = change is :withdraw(number) and @notebook.can_withdraw(number)
