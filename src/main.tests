@@ -627,6 +627,38 @@ test "a stray full stop doesn't hide a contradiction" {
   })
 }
 
+test "a second `formed by` isn't swallowed by the first one's source" {
+  with_server(() => {
+    var diary = Diary {}
+    diary.record("a", "1 above 2", 1)
+    diary.record("c", "2.1 above .5", 2)
+    diary.record("d", "5 above 6-9", 3)
+    diary.record("e", "2 holds coin frag. from 60", 4)
+    for source in [
+      "map and formed by 79 per Pliny",
+      "map, FORMED BY -44",
+      "formed by +79",
+      "bank formed by 2 floods",
+    ] {
+      reply = send("f record 1 formed by 1900 per {source}")
+      expect reply.starts_with("f: error several-years ") and reply.contains("formed by")
+    }
+
+    diary.check("q3 span 1", "not-before 60", [1, 4])
+    diary.record("f", "1 formed by 1900 per map from 1901", 5)
+    diary.record("g", "1 formed by 79 per ash formed by Vesuvius in 79.", 6)
+    diary.check("q4 span 2", "between 60 and 79", [6, 1, 4])
+
+    for (slip, code) in [
+      ("3. formed by 79 per map formed by 80", "bad-layer"),
+      ("3 formed by 0 per map formed by 80", "bad-year"),
+      ("2 formed by 10 per map formed by 80", "several-years"),
+    ] {
+      expect send("h record {slip}").starts_with("h: error {code} ")
+    }
+  })
+}
+
 test "a span has the ends that are known, each with its lines" {
   with_server(() => {
     record_all(["4 equals 3", "3 formed by 70 per inscription"])
