@@ -21,7 +21,7 @@ fn fate_of_observation(words: Str) -> Text {
 
 fn fate_of(find: Str) -> Text { fate_of_observation("a holds {find}") }
 
-type Role = keyword | number | other
+type Role = keyword | formed_word | by_word | number | other
 
 table Word | text: Str  | role: Role {
   lower    | "from"     | :keyword
@@ -37,6 +37,11 @@ table Word | text: Str  | role: Role {
   dash     | "-"        | :other
   dashes   | "--1"      | :other
   trench   | "t2"       | :other
+  formed   | "formed"   | :formed_word
+  capitals | "FORMED"   | :formed_word
+  by_word  | "bY"       | :by_word
+  reformed | "reformed" | :other
+  bypass   | "bypass"   | :other
 }
 
 fn check_description(words: [Word], gap: Str) {
@@ -54,6 +59,34 @@ test "a find is recorded exactly when it gives one year" (before: [Word; 2], aft
   for first in Word.all {
     for second in Word.all {
       check_description(before[..around] + [first, second] + after[..around], gap)
+    }
+  }
+}
+
+fn check_source(words: [Word], gap: Str) {
+  source = words.map(word => word.text).join(gap)
+  gives_a_year = any i in 2..words.size {
+    (words[i - 2].role, words[i - 1].role, words[i].role) is (:formed_word, :by_word, :number)
+  }
+
+  expect (source, fate_of_observation("a formed by 100 per {source}"))
+    == (source, if gives_a_year { "several-years" } else { "100" })
+}
+
+test "a `formed by` is recorded exactly when its source has no other" (around: [Word; 2]) {
+  gap = each(" ", "\t", "\u{c}", "  ")
+  kept = each(0..=1)
+  phrase: List<Word> = [:formed, :by_word, :plain]
+
+  // Each word is tried in place of each of the phrase's, and before it.
+  for word in Word.all {
+    for at in 0..phrase.size {
+      for rest in at..=at + 1 {
+        check_source(
+          around[..kept] + phrase[..at] + [word] + phrase[rest..] + around[2 - kept..],
+          gap,
+        )
+      }
     }
   }
 }
@@ -93,6 +126,7 @@ test fate_of {
   "coin from 99999999999999999999" => "bad-year"
   "coin from 1330"                 => "1330"
   "coin of 330 and pot from 100"   => "100"
+  "pot formed by 2 hands from 100" => "100"
 }
 
 test fate_of_observation {
