@@ -104,9 +104,11 @@ An observation that's in both appears twice in a `span`.
 
 **Record one find at a time.** A new find gets `several-years` if FIND has the word `from`, in any capitals, followed by a word that begins with a digit, or with `-` or `+` and a digit. So `sherd from 2 pots` has to be reworded. The rule sees nothing else: `coin of 330 and pot from 100` is still taken, as one find from 100. Punctuation can hide a second year too, since words are split only at ASCII blanks. So `coin (from 330) and pot from 100` is taken, and so is one with a no-break space after its first `from`.
 
+**Record one `formed by` at a time.** A new one gets `several-years` if SOURCE has the words `formed by`, in any capitals, followed by such a word. So `bank formed by 2 floods` has to be reworded, and `map (formed by 79)` is still taken. Anything else in a SOURCE or a FIND, even a second request, is just text.
+
 **The YEAR of a new find or a `formed by` is from -9999999 to 2100, and not 0.** Any other gets `bad-year`, or `several-years` if a find breaks both rules. A slip that stays in the range, such as 1330 typed for 330, is still taken unless it clashes.
 
-**A new `record` can't name a layer that ends in a full stop.** So `record 1 above 2.` gets `bad-layer`, unless it also has one of the mistakes above. Questions may still name such a layer. Any other slip in a name makes a new layer, with no warning, and `6-9` is one name and not four layers.
+**A new `record` can't name a layer that ends in a full stop.** So `record 1 above 2.` gets `bad-layer`, unless its year is out of range or it's a find with a second year. Questions may still name such a layer. Any other slip in a name makes a new layer, with no warning, and `6-9` is one name and not four layers.
 
 An observation that was saved before these rules still stands, is listed, and counts just as it was saved until it's withdrawn, and a late copy under its own tag still gets its first reply. It can be restored too.
 

@@ -503,7 +503,8 @@ test "two finds in one datagram aren't taken for one" {
 test "two finds on one line aren't taken for one" {
   with_server(() => {
     expect send("a record 8 holds coin from 330 and pot from 100")
-      == "a: error several-years record one find at a time, with just one from and a number"
+      == "a: error several-years "
+        + "record one find or formed by at a time, with just one from or formed by and a number"
     expect send("q1 date 8") == "q1: unknown (0)"
     expect send("a record 8 holds coin from 330") == "a: recorded #1"
     expect send("b record 8 holds pot from 100") == "b: recorded #2"

@@ -35,6 +35,9 @@ const observation_forms =
 const layer_rule =
   "a layer's name is 1 to 32 of a-z 0-9 - _ . / and in a new record can't end in a full stop"
 
+const one_year_rule =
+  "record one find or formed by at a time, with just one from or formed by and a number"
+
 pub table Mistake | code: Str         | advice: Str {
   usage           | "usage"           | request_forms
   several_lines   | "several-lines"   | "a datagram holds one request, on one line"
@@ -43,7 +46,7 @@ pub table Mistake | code: Str         | advice: Str {
   find            | "bad-find"        | "a find is 1 to 200 bytes of printable text"
   source          | "bad-source"      | "a source is 1 to 200 bytes of printable text"
   year            | "bad-year"        | "a year is -9999999 to 2100, negative for BC, and not 0"
-  several_years   | "several-years"   | "record one find at a time, with just one from and a number"
+  several_years   | "several-years"   | one_year_rule
   page            | "bad-page"        | "that request has no such page"
   tag_reused      | "tag-reused"      | "a different change has used that tag"
 }
@@ -135,6 +138,7 @@ pub fn Change.slip(self) -> Mistake? {
     :record(:find(_, description, _)) if mentions_year(description) => :several_years
     :record(:find(_, _, year) | :formed_by(_, year, _)) if not is_possible(year) => :year
     :record(observation) if observation.layers().any(layer => layer.ends_with(".")) => :layer
+    :record(:formed_by(_, _, source)) if mentions_formed_by(source) => :several_years
     else => none
   }
 }
@@ -146,6 +150,16 @@ pub fn mentions_year(description: Description) -> Bool {
   words = description.words().list()
   any i in 1..words.size {
     words[i - 1].equals_no_case_ascii("from") and begins_with_number(words[i])
+  }
+}
+
+// Returns true if the words `formed by` are followed by one that begins with a number.
+pub fn mentions_formed_by(source: Description) -> Bool {
+  words = source.words().list()
+  any i in 2..words.size {
+    words[i - 2].equals_no_case_ascii("formed")
+      and words[i - 1].equals_no_case_ascii("by")
+      and begins_with_number(words[i])
   }
 }
 

@@ -7,7 +7,7 @@ import ./meaning
 import ./notebook { Notebook, Site }
 import ./observation { Evidence, Layer, Observation }
 import ./order
-import ./request { Change, mentions_year, Mistake, Tag }
+import ./request { Change, mentions_formed_by, mentions_year, Mistake, Tag }
 
 // A refusal's chain may be long, so it's worked out again from its revision and not saved.
 pub type Outcome =
@@ -102,9 +102,13 @@ spec fn adds_only_credible(before: Site, after: Site) -> Bool {
 }
 
 spec fn is_credible(observation: Observation) -> Bool {
-  is_credibly_dated(observation) and every layer: Layer {
-    if observation.mentions(layer) { not layer.ends_with(".") }
-  }
+  is_credibly_dated(observation)
+    and not has_stray_full_stop(observation)
+    and if observation is :formed_by(_, _, source) { not mentions_formed_by(source) }
+}
+
+spec fn has_stray_full_stop(observation: Observation) -> Bool {
+  any layer: Layer { observation.mentions(layer) and layer.ends_with(".") }
 }
 
 spec fn is_credibly_dated(observation: Observation) -> Bool {
@@ -169,8 +173,10 @@ pub fn State.submit(edit self, tag: Tag, change: Change, max_changes: Size) -> O
       fails Mistake.several_years
     } else if change is :record(proposed) and not is_credibly_dated(proposed) {
       fails Mistake.year
-    } else {
+    } else if change is :record(proposed) and has_stray_full_stop(proposed) {
       fails Mistake.layer
+    } else {
+      fails Mistake.several_years
     }
   }
 
