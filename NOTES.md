@@ -18,6 +18,7 @@ None.
 12. A restored observation counts as evidence just as if it had never been withdrawn, under the same number and in the same words.
 13. Restoring one observation never brings back, removes or alters another.
 14. No new observation names a layer that ends in a full stop, or has a source with `formed by` and a number.
+15. Whatever an earlier build confirmed is still there, and a repeat of it gets the reply that it got then.
 
 ## Other rules
 - Anyone may record, withdraw or restore anything.

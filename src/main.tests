@@ -545,18 +545,23 @@ test "an impossible year doesn't date a layer" {
   })
 }
 
-test "a find that's turned down takes no room, and is told why when the server or disk is full" {
-  (find, code) = each(("coin from 3300", "bad-year"), ("coin from 330 from 100", "several-years"))
+test "a slip that's turned down takes no room, and is told why when the server or disk is full" {
+  (slip, code) = each(
+    ("1 holds coin from 3300", "bad-year"),
+    ("1 holds coin from 330 from 100", "several-years"),
+    ("1 above 2.", "bad-layer"),
+    ("1 formed by 1900 per map and formed by 79 per Pliny", "several-years"),
+  )
   with_flags(["--max-changes", "1"], () => {
     set_disk_fault(:full)
     expect send("a record 1 holds coin from 330").starts_with("a: error not-confirmed ")
-    expect send("a record 1 holds {find}").starts_with("a: error {code} ")
+    expect send("a record {slip}").starts_with("a: error {code} ")
 
     set_disk_fault(:ok)
-    expect send("a record 1 holds {find}").starts_with("a: error {code} ")
+    expect send("a record {slip}").starts_with("a: error {code} ")
     expect send("a record 1 holds coin from 330") == "a: recorded #1"
-    expect send("b record 1 holds {find}").starts_with("b: error {code} ")
-    expect send("a record 1 holds {find}").starts_with("a: error tag-reused ")
+    expect send("b record {slip}").starts_with("b: error {code} ")
+    expect send("a record {slip}").starts_with("a: error tag-reused ")
   })
 }
 
@@ -1063,6 +1068,38 @@ test "what an older folder had withdrawn can be restored, even a find that would
     expect send("q span 4") == "q: not-after 79 (2)\n#4 3 formed by 79 per Pliny\n#3 3 above 4"
     expect send("q@8.0 list") == "q@8.0: observations (0)"
     expect send("z record 1 holds coin from 3300").starts_with("z: error bad-year ")
+  })
+}
+
+// A folder from the last build that took these two slips. It also refused `r record 2. above 1`.
+const slips_folder = embed "golden/slips/"
+
+test "slips that were saved before they were checked still count, repeat, and can be restored" {
+  scenarios.run(main, autostart: false, () => {
+    for (name, bytes) in slips_folder { write_file("data/{name}", bytes) }
+    start(["--listen", "127.0.0.1:8090"])
+
+    stray = "1 above 2."
+    both = "3 formed by 1900 per map and formed by 79 per Pliny"
+    for round in 0..2 {
+      expect send("x record {stray}") == "x: recorded #1"
+      expect send("y record {both}") == "y: recorded #2"
+      expect send("r record 2. above 1") == "r: refused (1)\n#1 {stray}"
+      expect send("q1 compare 1 2.") == "q1: younger (1)\n#1 {stray}"
+      expect send("q2 span 3") == "q2: not-after 1900 (1)\n#2 {both}"
+      expect send("z record {stray}").starts_with("z: error bad-layer ")
+      expect send("z record {both}").starts_with("z: error several-years ")
+
+      for number in 1..=2 {
+        tag = "{round}-{number}"
+        expect send("v{tag} withdraw {number}") == "v{tag}: withdrawn #{number}"
+        expect send("q list").starts_with("q: observations (1)\n")
+        expect send("w{tag} restore {number}") == "w{tag}: restored #{number}"
+      }
+
+      power_loss()
+      start([])
+    }
   })
 }
 
