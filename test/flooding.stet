@@ -1,0 +1,96 @@
+// Floods the built server from several addresses, and times a tablet at another.
+import exec
+import net
+import tasks
+import ./rig { dig, no_limits, receive, send, start_server }
+
+// Saves a sequence of layers with a year at each end, and returns the flag that names its folder.
+pub fn dig_dated_site(port: net.Port, depth: Size) -> List<Text> {
+  folder: List<Text> = ["--data", "dated-{depth}"]
+  server = start_server(port, folder + no_limits)
+  :ok(socket) = Udp.connect("127.0.0.1", port) else panic("there's no socket")
+  dig(socket, depth)
+  for request in ["map record 0 formed by 1900 per map", "coin record {depth} holds coin from 60"] {
+    send(socket, request)
+    if not receive(socket).contains(": recorded #") { panic("a year wasn't recorded") }
+  }
+
+  if exec.stop(server, :term, 30s) is not :exited(0) { panic("the server didn't stop cleanly") }
+  folder
+}
+
+// Each of `floods` comes from an address of its own, with a new number each time in place of any
+// `#`. The tablet's `request` has no tag, and each of its replies has to begin with `answer`.
+pub data Trial {
+  floods: List<Text>,
+  flood_seconds: Int = 20,
+  request: Text = "compare x y",
+  answer: Text = "unknown (0)\n",
+  tablet_seconds: Int = 30,
+  sends_again: Bool = true,
+}
+
+pub fn Trial.check(self, port: net.Port, flags: List<Text>) {
+  server = start_server(port, flags)
+  _ = tasks.all(
+    () => @ask_once_a_second(port),
+    () => tasks.each_index(@floods.size, i => @flood(port, i)),
+  )
+  if exec.stop(server, :term, 30s) is not :exited(0) { panic("the server didn't stop cleanly") }
+}
+
+fn send_to(socket: net.Socket, port: net.Port, request: Str) {
+  if Udp.send(socket, "127.0.0.1", port, request) is not :sent { panic("a request wasn't sent") }
+}
+
+const flooding_hosts: List<net.Host> = ["127.0.0.3", "127.0.0.4", "127.0.0.5", "127.0.0.6"]
+
+fn Trial.flood(self, port: net.Port, index: Int) {
+  socket = net.listen_udp(flooding_hosts[index], 0)
+  began = Clock.monotonic()
+  for sent in 1..=@flood_seconds * 100 {
+    send_to(socket, port, @floods[index].replace("#", "{Random.below(1 << 60)}"))
+    _ = tasks.sleep(began + sent * 10ms - Clock.monotonic())
+  }
+}
+
+data Unanswered { sent_at: MonotonicTime, again_at: MonotonicTime, limit: Duration }
+
+// Each reply has to come within 5 s, and within 1 s from 5 s after the floods have stopped.
+fn Trial.ask_once_a_second(self, port: net.Port) {
+  socket = net.listen_udp("127.0.0.2", 0)
+  began = Clock.monotonic()
+  var asked = 0, unanswered = Map<Text, Unanswered>(), slowest = 0s
+  while asked < @tablet_seconds or not unanswered.is_empty() {
+    now = Clock.monotonic()
+    if asked < @tablet_seconds and now >= began + asked * 1s {
+      limit = if asked < @flood_seconds + 5 { 5s } else { 1s }
+      unanswered["t{Random.below(1 << 60)}"] = Unanswered { sent_at: now, again_at: now, limit }
+      asked += 1
+    }
+
+    for tag in unanswered.keys() {
+      edit waiting = unanswered[tag]
+      if now - waiting.sent_at > waiting.limit {
+        Log.line("beside {@floods.join(", ")}, {@request} took over {waiting.limit}")
+        panic("the floods held up another tablet")
+      }
+
+      if now >= waiting.again_at {
+        send_to(socket, port, "{tag} {@request}")
+        waiting.again_at = if @sends_again { now + 2s } else { MonotonicTime.distant_future() }
+      }
+    }
+
+    var bytes = List<u8>()
+    if tasks.limit_waits(10ms, () => Udp.receive(socket, edit bytes, 1200)) is :ok(_, _) {
+      reply = bytes.utf8_lossy()
+      (tag, _) = reply.cut(':')
+      if not reply.starts_with("{tag}: {@answer}") { panic("the tablet got a wrong answer") }
+      waiting = unanswered.swap_remove(tag) else continue
+      slowest = max(slowest, Clock.monotonic() - waiting.sent_at)
+    }
+  }
+
+  Log.line("beside {@floods.join(", ")}, {@request} took up to {slowest}")
+}
