@@ -19,6 +19,16 @@ pub fn dig_dated_site(port: net.Port, depth: Size) -> List<Text> {
   folder
 }
 
+// One for each place where the server searches a site of 20,000 layers: for a question, for a later
+// page, while it decides a change, and to word a refusal, whether that's new or repeated.
+pub const slow_requests: List<Text> = [
+  "q span 10000",
+  "q@20000.500 compare 20000 0",
+  "a# record spoil-# above 0",
+  "b# record 20000 equals 0",
+  "c record 20000 above 0",
+]
+
 // Each of `floods` comes from an address of its own, with a new number each time in place of any
 // `#`. The tablet's `request` has no tag, and each of its replies has to begin with `answer`.
 pub data Trial {

@@ -1,0 +1,33 @@
+// Tries two to four floods, each kind of flood against each kind of request, and one flood on the
+// largest site. README.md says how to run it.
+import settings
+import /test/flooding { dig_dated_site, slow_requests, Trial }
+
+const exchanges: List<(Text, Text)> = [
+  ("compare x y", "unknown (0)\n"),
+  ("span 10000", "between 60 and 1900 (20002)\n"),
+  ("record turf above soil", "recorded #"),
+  ("record 20000 cuts 0", "refused (20000)\n"),
+]
+
+fn main() {
+  port = settings.port("PORT") else panic("PORT isn't set")
+  site = dig_dated_site(port, 20_000)
+  for count in 2..=4 {
+    Trial { floods: List.filled(count, "q span 10000") }.check(port, site)
+  }
+
+  for flood in slow_requests {
+    for (request, answer) in exchanges {
+      Trial {
+        floods: List.filled(4, flood),
+        flood_seconds: 6,
+        request,
+        answer,
+        tablet_seconds: 13,
+      }.check(port, site)
+    }
+  }
+
+  Trial { floods: ["q span 49500"], sends_again: false }.check(port, dig_dated_site(port, 99_000))
+}
