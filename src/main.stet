@@ -8,15 +8,14 @@ import system
 import tasks
 import server/rate
 import server/saved_state
+import ./lobby { Kind, Lobby, Turn }
+import ./request
 import ./service
 import ./share { Ledger, Percent, Shares }
 import ./state { database }
 
 // Far more than the longest valid request. A larger datagram is dropped.
 const max_request_size = 4096
-
-// Further datagrams wait in the socket's buffer.
-const max_open_requests = 64
 
 // A search of this many observations takes a few milliseconds. Time is only charged to an address's
 // share afterward, so this limits how much work it can queue up before then.
@@ -38,14 +37,13 @@ spec fn Datagram.is_from(self, address: Str) -> Bool {
   @sender.endpoint() is some(endpoint) and address == "{endpoint.address}"
 }
 
-fn receive(socket: net.Socket) -> tasks.Next<Datagram> {
-  var bytes = List<u8>()
-  match Udp.receive(socket, edit bytes, max_request_size) {
-    :ok(_, sender) => :ok(Datagram { sender, bytes })
-    :refused | :timed_out => :not_yet
-    :closed | :canceled | :malformed => :done
-  }
+fn Datagram.address(self) -> Text {
+  "{(@sender.endpoint() else panic("a UDP sender has an address")).address}"
 }
+
+shared port Turns = Lobby<Datagram> { join, next_turn, finish, pause_left }
+
+const change_ended = tasks.Notify.new()
 
 // How many datagrams one counts as, since it may cause a search of the whole site. The rate always
 // lets one a second through.
@@ -63,7 +61,68 @@ fn is_within_rate(address: Str, per_second: PerSecond) -> Bool {
   )
 }
 
-fn handle(socket: net.Socket, datagram: Datagram, options: Options) {
+fn admit(take datagram: Datagram, options: Options) {
+  // A datagram waits in its sender's own line.
+  claim before Turns.join(address, _, joined) { joined.is_from(address) }
+
+  address = datagram.address()
+  if not is_within_rate(address, options.rate) { return }
+  Turns.join(address, if request.is_change(datagram.bytes) { :change } else { :question }, datagram)
+}
+
+// Moves what has arrived into the lobby, since the socket's buffer is one line for all addresses.
+fn admit_arrivals(socket: net.Socket, options: Options) {
+  for _ in 0..lobby.max_waiting {
+    var bytes = List<u8>()
+    :ok(_, sender) = Udp.receive_now(socket, edit bytes, max_request_size) else return
+    admit(Datagram { sender, bytes }, options)
+  }
+}
+
+// How many changes one address may have open. Those can share a sync of the disk, but each may
+// search the whole site while other addresses' changes wait. At the default rate, this keeps them
+// to searching 20,000 observations between them, or else to one change.
+fn changes_at_once(revision: Int, per_second: PerSecond) -> Int {
+  max(per_second / (1 + revision / 200), 1)
+}
+
+fn wait_for_turn(socket: net.Socket, options: Options) -> tasks.Next<Turn<Datagram>> {
+  while tasks.yield_now() {
+    admit_arrivals(socket, options)
+    now = Clock.monotonic()
+    changes_each = changes_at_once(database.state().notebook.revision, options.rate)
+    if Turns.next_turn(now, changes_each) is some(turn) { return :ok(turn) }
+
+    var bytes = List<u8>()
+    received = tasks.limit_waits(Turns.pause_left(now) else forever, () => {
+      tasks.cancel_on_wake(change_ended, () => Udp.receive(socket, edit bytes, max_request_size))
+    })
+
+    match received {
+      :ok(_, sender) => admit(Datagram { sender, bytes }, options)
+      :refused | :timed_out | :canceled => {}
+      :closed | :malformed => return :done
+    }
+  }
+
+  :done
+}
+
+fn end_turn(address: Str, kind: Kind, worked: Duration) {
+  Turns.finish(address, kind, worked, Clock.monotonic())
+  if kind is :change { change_ended.wake_all() }
+}
+
+// This ends the turn of a request that's stopped, as when memory is short.
+unique type OpenTurn { address: Text, kind: Kind, began: MonotonicTime }
+  cleanup abandon_turn(address, kind, began)
+
+// How much of a change's time was spent waiting isn't known, so none of it is counted.
+fn abandon_turn(address: Str, kind: Kind, began: MonotonicTime) {
+  end_turn(address, kind, if kind is :question { Clock.monotonic() - began } else { 0s })
+}
+
+fn handle(socket: net.Socket, datagram: Datagram, kind: Kind, options: Options) {
   // All that's sent is the reply to this datagram, and only to its sender.
   claim before Udp.reply(_, recipient, bytes) {
     recipient == datagram.sender
@@ -79,15 +138,21 @@ fn handle(socket: net.Socket, datagram: Datagram, options: Options) {
   claim before Shares.allows(asked, _) { datagram.is_from(asked) }
   claim before Shares.charge(charged, _, _) { datagram.is_from(charged) }
 
-  endpoint = datagram.sender.endpoint() else panic("a UDP sender has an address")
-  address = "{endpoint.address}"
+  address = datagram.address()
   began = Clock.monotonic()
-  if not Shares.allows(address, began) or not is_within_rate(address, options.rate) { return }
+  if not Shares.allows(address, began) {
+    end_turn(address, kind, 0s)
+    return
+  }
 
+  turn = OpenTurn { address, kind, began }
   var waited = 0s
   response = service.respond(datagram.bytes, options.max_changes, edit waited)
   now = Clock.monotonic()
-  Shares.charge(address, now - began - waited, now)
+  worked = now - began - waited
+  Shares.charge(address, worked, now)
+  end_turn(address, kind, worked)
+  turn.cancel_cleanup()
   reply = response else return
 
   // A reply that can't be sent is like one that the radio loses, and the tablet will ask again.
@@ -101,11 +166,11 @@ fn serve(options: Options) -> Bool {
   Console.line("listening on {options.listen}")
   tasks.cancel_when(
     () => {
-      tasks.workers<Datagram>(
-        max_tasks: max_open_requests,
+      tasks.workers<Turn<Datagram>>(
+        max_tasks: lobby.max_open_changes + 1,  // One is always left for questions.
         limits: tasks.request_limits,
-        () => receive(socket),
-        datagram => handle(socket, datagram, options),
+        () => wait_for_turn(socket, options),
+        turn => handle(socket, turn.request, turn.kind, options),
       )
       tasks.is_canceled()
     },
@@ -122,7 +187,9 @@ fn main() {
   system.private_file_modes()
   options = cli.read<Options>("layers")
   folder: Path = options.data?.path() else "data"
-  with saved_state.Store = database.open_in(folder), Shares = Ledger(options.share) {
+  with saved_state.Store = database.open_in(folder),
+      Shares = Ledger(options.share),
+      Turns = Lobby<Datagram>() {
     was_told_to_stop = database.upkeep().run(() => serve(options))
     if not was_told_to_stop {
       Log.line("the socket failed")

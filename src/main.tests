@@ -301,6 +301,36 @@ test "a repeat isn't confirmed while the first copy is still being saved" {
   })
 }
 
+test "questions are answered however many changes wait for the disk" {
+  with_server(() => {
+    set_disk_fault(:slow(20s))
+    copies = tasks.map_index(80, i => send("a1 record a above b", tablet: "copy-{i}"))
+    expect copies.all(reply => reply.is_empty())
+    expect send("q list") == "q: observations (0)"
+
+    set_disk_fault(:ok)
+    wait(60s)
+    for i in 0..80 {
+      expect write_bytes("copy-{i}", [], 1s).bytes() == "a1: recorded #1\n"
+    }
+  })
+}
+
+test "30 tablets behind one address can all record at the same moment" {
+  with_server(() => {
+    set_disk_fault(:slow(500ms))
+    replies = tasks.map_index(30, i => send("t{i} record {i} above natural", tablet: "tablet-{i}"))
+    expect replies.all(reply => reply.contains(": recorded #"))
+  })
+}
+
+test changes_at_once {
+  0, 100       => 100
+  2_000, 100   => 9
+  20_000, 100  => 1
+  1_000_000, 1 => 1
+}
+
 test "whatever fails, a confirmed observation is kept, and its copies count once" {
   with_server(() => {
     replies =

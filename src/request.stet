@@ -93,6 +93,13 @@ pub fn parse(body: [u8]) -> Request fails Mistake {
   }
 }
 
+// Returns true if the datagram has to go to the store. A later page or a mistake doesn't.
+pub fn is_change(datagram: [u8]) -> Bool {
+  (heading, body) = split_heading(datagram) else return false
+  parsed = parse(body) catch _ { return false }
+  heading.page is none and parsed is :change(_)
+}
+
 fn parse_number(word: Str) -> Int fails Mistake {
   word.trim_prefix("#").parse_digits(10) else fail :usage
 }
