@@ -15,6 +15,9 @@ const short_line = 64
 // much of its own address's work. So a flood leaves no more than that to do when it stops.
 const max_backlog = 500ms
 
+// A change that takes longer than this gains little by sharing a sync of the disk.
+const slow_change = 10ms
+
 // A question is answered at one stretch. A change stays open until the store has decided and saved
 // it, and other requests have their turns meanwhile.
 pub type Kind = question | change
@@ -31,6 +34,7 @@ type Line<T> {
   open_changes: Int = 0,
   worked: Duration = 0s,
   lead: Duration = 0s,
+  was_last_change_slow: Bool = false,
 }
 
 fn Line.waiting(self) -> Int { @questions.size + @changes.size }
@@ -60,12 +64,16 @@ pub fn Lobby.join(edit self, address: Str, kind: Kind, take request: T) {
 }
 
 // Gives a turn to the address that has had the least work, of those that can use one. The store
-// decides changes in the order that it gets them, so an address may have only `changes_each` open.
+// decides changes in the order that it gets them, so its queue has to be kept short. An address may
+// have `changes_each` open, and those whose changes are slow go one at a time.
 pub fn Lobby.next_turn(edit self, now: MonotonicTime, changes_each: Int) -> Turn<T>? {
   takes_questions = @pause_left(now) is none
-  allowed = if @open_changes < max_open_changes { changes_each } else { 0 }
+  is_store_busy = @lines.any((_, line) => line.was_last_change_slow and line.open_changes > 0)
   ready = @lines.filter_map((address, line) => {
-    some((line.lead, address[..], try line.next_kind(takes_questions, allowed)))
+    takes_changes = @open_changes < max_open_changes
+      and line.open_changes < changes_each
+      and not (line.was_last_change_slow and is_store_busy)
+    some((line.lead, address[..], try line.next_kind(takes_questions, takes_changes)))
   })
 
   (lead, first, kind) = ready.min_by(candidate => candidate.0) else {
@@ -91,8 +99,8 @@ pub fn Lobby.next_turn(edit self, now: MonotonicTime, changes_each: Int) -> Turn
   Turn { address, kind, request: (entry else panic("the line has that kind waiting")).request }
 }
 
-fn Line.next_kind(self, takes_questions: Bool, allowed_changes: Int) -> Kind? {
-  if not @changes.is_empty() and @open_changes < allowed_changes { return :change }
+fn Line.next_kind(self, takes_questions: Bool, takes_changes: Bool) -> Kind? {
+  if takes_changes and not @changes.is_empty() { return :change }
   if takes_questions and not @questions.is_empty() { :question } else { none }
 }
 
@@ -113,6 +121,7 @@ pub fn Lobby.finish(edit self, address: Str, kind: Kind, worked: Duration, now: 
   match kind {
     :question => @pause_ends_at = now + worked
     :change => {
+      line.was_last_change_slow = worked > slow_change
       line.open_changes -= 1
       @open_changes -= 1
     }

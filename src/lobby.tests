@@ -106,6 +106,26 @@ test "while a change is open, the store gets as much time as the last question t
   expect desk.answer() == "flood"
 }
 
+test "floods of slow changes go to the store one at a time, and a tablet's needn't wait for them" {
+  now = Clock.monotonic()
+  var lobby = Lobby<Int>()
+  floods = ["a", "b", "c", "d"]
+  for flood in floods {
+    for i in 0..10 { lobby.join(flood, :change, i) }
+    expect lobby.next_turn(now, 1)?.address == flood
+    lobby.finish(flood, :change, 100ms, now)
+  }
+
+  for flood in floods {
+    expect lobby.next_turn(now, 100)?.address == flood
+    expect lobby.next_turn(now, 100) is none
+    lobby.join("tablet", :change, 0)
+    expect lobby.next_turn(now, 100)?.address == "tablet"
+    lobby.finish(flood, :change, 100ms, now)
+    lobby.finish("tablet", :change, 1ms, now)
+  }
+}
+
 type Event = arrive(address: u8, kind: Kind, times: u8) | save(pick: u8)
 
 test "each request gets one turn, and only a change waits for the disk" (events: [Event; 30]) {
