@@ -62,11 +62,15 @@ fn is_within_rate(address: Str, per_second: PerSecond) -> Bool {
 }
 
 fn admit(take datagram: Datagram, options: Options) {
-  // A datagram waits in its sender's own line.
+  // A datagram is held to its sender's own share, and waits in its sender's own line.
+  claim before Shares.allows(asked, _) { datagram.is_from(asked) }
   claim before Turns.join(address, _, joined) { joined.is_from(address) }
 
   address = datagram.address()
-  if not is_within_rate(address, options.rate) { return }
+  if not Shares.allows(address, Clock.monotonic()) or not is_within_rate(address, options.rate) {
+    return
+  }
+
   Turns.join(address, if request.is_change(datagram.bytes) { :change } else { :question }, datagram)
 }
 
