@@ -34,14 +34,17 @@ pub fn receive(socket: net.Socket) -> Text {
   bytes.utf8_lossy()
 }
 
-// Records a sequence of layers from 0 down to `depth`. It sends 50 observations at a time, so that
-// they can share a sync of the disk.
-pub fn dig(socket: net.Socket, depth: Size) {
-  for first in 0..depth by 50 {
-    end = min(first + 50, depth)
-    for i in first..end { send(socket, "r{i} record {i} above {i + 1}") }
-    for _ in first..end {
-      if not receive(socket).contains(": recorded #") { panic("an observation wasn't recorded") }
+// Makes the changes 50 at a time, so that they can share a sync of the disk.
+pub fn send_all(socket: net.Socket, changes: [Text], outcome: Str) {
+  for batch in changes.chunks(50) {
+    for change in batch { send(socket, change) }
+    for _ in batch {
+      if not receive(socket).contains(": {outcome} #") { panic("a change had the wrong outcome") }
     }
   }
+}
+
+// Records a sequence of layers from 0 down to `depth`.
+pub fn dig(socket: net.Socket, depth: Size) {
+  send_all(socket, List.filled_by(depth, i => "r{i} record {i} above {i + 1}"), "recorded")
 }
