@@ -12,7 +12,7 @@ A UDP server for a dig. Students record which layers lie above, cut or equal one
 | `--listen HOST:PORT` | | Where to listen. There's no sign-in or encryption, so keep it to the dig's own network |
 | `--data DIR` | `data` | Where the observations are saved. Nothing backs it up (`stet doc BACKUPS`), and a copy that was cut short opens without its later changes |
 | `--max-changes N` | 100,000 | How many changes to keep, counting refused ones. It can be raised at a restart |
-| `--rate N` | 100 | How many datagrams a second to take from one address. The rest are dropped. Each counts once more for every 2,000 observations, withdrawals and restores, as searches get longer |
+| `--rate N` | 100 | How many datagrams a second to take from one address. The rest are dropped |
 | `--share PERCENT` | 50 | How much of the server's time one address may take. Once it's more than a second ahead of that, its datagrams are dropped for a while. Tablets behind one gateway count as one address |
 
 To try it, in bash:

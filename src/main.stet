@@ -17,10 +17,6 @@ import ./state { database }
 // Far more than the longest valid request. A larger datagram is dropped.
 const max_request_size = 4096
 
-// A search of this many observations takes a few milliseconds. Time is only charged to an address's
-// share afterward, so this limits how much work it can queue up before then.
-const changes_per_weight = 2_000
-
 type PerSecond = Int where 1 <= it <= 1_000_000_000
 
 data Options is cli.Cli {
@@ -45,20 +41,10 @@ shared port Turns = Lobby<Datagram> { join, next_turn, finish, pause_left }
 
 const change_ended = tasks.Notify.new()
 
-// How many datagrams one counts as, since it may cause a search of the whole site. The rate always
-// lets one a second through.
-fn weight(changes: Int, per_second: PerSecond) -> Int {
-  min(1 + changes / changes_per_weight, per_second)
-}
-
 // This holds off a runaway tablet. It also bounds what's sent to an address that someone has
 // forged, so a datagram that's over the limit gets no reply.
 fn is_within_rate(address: Str, per_second: PerSecond) -> Bool {
-  rate.spend(
-    rate.Rate { name: "datagrams", n: per_second, burst: per_second },
-    address,
-    weight(database.state().notebook.revision, per_second),
-  )
+  rate.spend(rate.Rate { name: "datagrams", n: per_second, burst: per_second }, address, 1)
 }
 
 fn admit(take datagram: Datagram, options: Options) {

@@ -453,16 +453,16 @@ test "an address gets 100 answers at once by default" {
   with_server(() => { expect answers_to_a_burst(110) == 100 })
 }
 
-test "an address gets half as many answers once the site has 2,000 changes" {
+test "an address gets just its rate, whatever the site's size or history" {
   set_time_limit(120s)
   with_flags(["--rate", "10000"], () => {
     record_all(List.filled_by(1_999, i => "{i} above {i + 1}"))
     start(["--rate", "20", "--listen", "127.0.0.1:8090"])
     expect answers_to_a_burst() == 20
     expect send("w withdraw 1") == "w: withdrawn #1"
-    expect answers_to_a_burst() == 10
+    expect answers_to_a_burst() == 20
     start([])
-    expect answers_to_a_burst() == 10
+    expect answers_to_a_burst() == 20
     start(["--rate", "1", "--listen", "127.0.0.1:8090"])
     expect answers_to_a_burst() == 1
   })
@@ -488,11 +488,6 @@ test "waiting for a slow disk doesn't use up an address's share of the time" {
     set_disk_fault(:slow(1s))
     record_all(List.filled_by(10, i => "{i} above {i + 1}"))
   })
-}
-
-test "a datagram weighs more on a larger site, but never too much to get through" {
-  expect weight(1_999, 100) == 1 and weight(100_000, 100) == 51
-  expect weight(1_000_000, 100) == 100
 }
 
 test "capitals and extra spaces make no difference, except in the tag" {
