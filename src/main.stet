@@ -13,6 +13,7 @@ import ./request
 import ./service
 import ./share { Ledger, Percent, Shares }
 import ./state { database }
+import ./timesheet { Times, Timesheet, Work }
 
 // Far more than the longest valid request. A larger datagram is dropped.
 const max_request_size = 4096
@@ -136,10 +137,10 @@ fn handle(socket: net.Socket, datagram: Datagram, kind: Kind, options: Options) 
   }
 
   turn = OpenTurn { address, kind, began }
-  var waited = 0s
-  response = service.respond(datagram.bytes, options.max_changes, edit waited)
+  var work = Work { resumed_at: began }
+  response = service.respond(datagram.bytes, options.max_changes, edit work)
   now = Clock.monotonic()
-  worked = now - began - waited
+  worked = Times.finish(work, now)
   Shares.charge(address, worked, now)
   end_turn(address, kind, worked)
   turn.cancel_cleanup()
@@ -179,6 +180,7 @@ fn main() {
   folder: Path = options.data?.path() else "data"
   with saved_state.Store = database.open_in(folder),
       Shares = Ledger(options.share),
+      Times = Timesheet(),
       Turns = Lobby<Datagram>() {
     was_told_to_stop = database.upkeep().run(() => serve(options))
     if not was_told_to_stop {

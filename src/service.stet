@@ -11,10 +11,10 @@ import ./promises { is_answer, is_error, is_report, is_written_as }
 import ./reply { Reply }
 import ./request { Change, Heading, Mistake, Question, Request, Tag }
 import ./state { database, Full, Outcome, State }
+import ./timesheet { Span, Work }
 
-// Returns the datagram to send back, if any. It adds to `waited` the time that it spent waiting for
-// the disk or for other changes, which isn't work that the sender caused.
-pub fn respond(datagram: [u8], max_changes: Size, edit waited: Duration) -> Text? {
+// Returns the datagram to send back, if any. If it waits for the store, it notes that in `work`.
+pub fn respond(datagram: [u8], max_changes: Size, edit work: Work) -> Text? {
   // Whatever has a heading gets its own reply, written out under that heading.
   claim if request.split_heading(datagram) is some((heading, body)) {
     any reply_to(used, asked, limit, _) returned reply {
@@ -31,10 +31,10 @@ pub fn respond(datagram: [u8], max_changes: Size, edit waited: Duration) -> Text
   claim if result is some(text) { text.size <= 1200 }
 
   (heading, body) = try request.split_heading(datagram)
-  reply_to(heading, body, max_changes, edit waited).datagram(heading)
+  reply_to(heading, body, max_changes, edit work).datagram(heading)
 }
 
-fn reply_to(heading: Heading, body: [u8], max_changes: Size, edit waited: Duration) -> Reply {
+fn reply_to(heading: Heading, body: [u8], max_changes: Size, edit work: Work) -> Reply {
   claim if request.parse(body) fails _ { is_error(result) }
 
   // A question is answered from the saved site, at its page's revision if it has one.
@@ -88,7 +88,7 @@ fn reply_to(heading: Heading, body: [u8], max_changes: Size, edit waited: Durati
   }
 
   match parsed {
-    :change(change) => make_change(heading.tag, change, max_changes, edit waited)
+    :change(change) => make_change(heading.tag, change, max_changes, edit work)
     :question(question) => answer(database.state().notebook.site(), question)
   }
 }
@@ -111,18 +111,17 @@ fn refusal(site: Site, proposed: Observation) -> Reply? {
   :listing("refused", try order.find_conflict(site, proposed), site.revision)
 }
 
-data Decision { outcome: Outcome, took: Duration }
+data Decision { outcome: Outcome, span: Span }
 
-fn make_change(tag: Tag, change: Change, max_changes: Size, edit waited: Duration) -> Reply {
-  queued_at = Clock.monotonic()
+fn make_change(tag: Tag, change: Change, max_changes: Size, edit work: Work) -> Reply {
   decision = database.change(rules.no_caller(), (state, _) => {
     claim if succeeds { state.has_receipt(tag, change, result.outcome) }
 
     began = Clock.monotonic()
     outcome = state.submit(tag, change, max_changes)
-    Decision { outcome, took: Clock.monotonic() - began }
+    Decision { outcome, span: Span { began, ended: Clock.monotonic() } }
   }) catch e {
-    waited += Clock.monotonic() - queued_at
+    work.resumed_at = Clock.monotonic()
     match e {
       Mistake(mistake) => return :line("{mistake}")
       Full(_) => return :line("error full the server needs a larger --max-changes")
@@ -133,7 +132,7 @@ fn make_change(tag: Tag, change: Change, max_changes: Size, edit waited: Duratio
     }
   }
 
-  waited += Clock.monotonic() - queued_at - decision.took
+  work = Work { resumed_at: Clock.monotonic(), deciding: decision.span }
   report(database.state(), change, decision.outcome)
     else panic("the store shows the receipt that it saved")
 }
