@@ -6,9 +6,9 @@ import net
 import serving
 import system
 import tasks
-import server/rate
 import server/saved_state
 import ./lobby { Kind, Lobby, Turn }
+import ./pace { Pacer, Paces, PerSecond }
 import ./request
 import ./service
 import ./share { Ledger, Percent, Shares }
@@ -17,8 +17,6 @@ import ./timesheet { Times, Timesheet, Work }
 
 // Far more than the longest valid request. A larger datagram is dropped.
 const max_request_size = 4096
-
-type PerSecond = Int where 1 <= it <= 1_000_000_000
 
 data Options is cli.Cli {
   listen: net.Address,          // where the tablets send their datagrams
@@ -42,32 +40,29 @@ shared port Turns = Lobby<Datagram> { join, next_turn, finish, pause_left }
 
 const change_ended = tasks.Notify.new()
 
-// This holds off a runaway tablet. It also bounds what's sent to an address that someone has
-// forged, so a datagram that's over the limit gets no reply.
-fn is_within_rate(address: Str, per_second: PerSecond) -> Bool {
-  rate.spend(rate.Rate { name: "datagrams", n: per_second, burst: per_second }, address, 1)
-}
-
-fn admit(take datagram: Datagram, options: Options) {
-  // A datagram is held to its sender's own share, and waits in its sender's own line.
+fn admit(take datagram: Datagram) {
+  // A datagram is held to its sender's own share and rate, and waits in its sender's own line.
   claim before Shares.allows(asked, _) { datagram.is_from(asked) }
+  claim before Paces.admits(counted, _) { datagram.is_from(counted) }
   claim before Turns.join(address, _, joined) { joined.is_from(address) }
+  claim before Turns.join { last Paces.admits returned true }
 
   address = datagram.address()
-  if not Shares.allows(address, Clock.monotonic()) or not is_within_rate(address, options.rate) {
-    return
-  }
+  now = Clock.monotonic()
+  if not Shares.allows(address, now) or not Paces.admits(address, now) { return }
 
   Turns.join(address, if request.is_change(datagram.bytes) { :change } else { :question }, datagram)
 }
 
 // Moves what has arrived into the lobby, since the socket's buffer is one line for all addresses.
-fn admit_arrivals(socket: net.Socket, options: Options) {
+fn admit_arrivals(socket: net.Socket) {
   for _ in 0..lobby.max_waiting {
     var bytes = List<u8>()
-    :ok(_, sender) = Udp.receive_now(socket, edit bytes, max_request_size) else return
-    admit(Datagram { sender, bytes }, options)
+    :ok(_, sender) = Udp.receive_now(socket, edit bytes, max_request_size) else break
+    admit(Datagram { sender, bytes })
   }
+
+  Paces.catch_up()
 }
 
 // How many changes one address may have open. Those can share a sync of the disk, but each may
@@ -79,7 +74,7 @@ fn changes_at_once(revision: Int, per_second: PerSecond) -> Int {
 
 fn wait_for_turn(socket: net.Socket, options: Options) -> tasks.Next<Turn<Datagram>> {
   while tasks.yield_now() {
-    admit_arrivals(socket, options)
+    admit_arrivals(socket)
     now = Clock.monotonic()
     changes_each = changes_at_once(database.state().notebook.revision, options.rate)
     if Turns.next_turn(now, changes_each) is some(turn) { return :ok(turn) }
@@ -90,7 +85,7 @@ fn wait_for_turn(socket: net.Socket, options: Options) -> tasks.Next<Turn<Datagr
     })
 
     match received {
-      :ok(_, sender) => admit(Datagram { sender, bytes }, options)
+      :ok(_, sender) => admit(Datagram { sender, bytes })
       :refused | :timed_out | :canceled => {}
       :closed | :malformed => return :done
     }
@@ -142,6 +137,7 @@ fn handle(socket: net.Socket, datagram: Datagram, kind: Kind, options: Options) 
   now = Clock.monotonic()
   worked = Times.finish(work, now)
   Shares.charge(address, worked, now)
+  Paces.fall_behind(now - work.resumed_at)
   end_turn(address, kind, worked)
   turn.cancel_cleanup()
   reply = response else return
@@ -170,7 +166,8 @@ fn serve(options: Options) -> Bool {
 }
 
 fn main() {
-  // Each address's share is what --share says.
+  // Each address's rate and share are what --rate and --share say.
+  claim before Pacer.new(rate) { last cli.read<Options> returned given and rate == given.rate }
   claim before Ledger.new(percent) {
     last cli.read<Options> returned given and percent == given.share
   }
@@ -180,6 +177,7 @@ fn main() {
   folder: Path = options.data?.path() else "data"
   with saved_state.Store = database.open_in(folder),
       Shares = Ledger(options.share),
+      Paces = Pacer(options.rate),
       Times = Timesheet(),
       Turns = Lobby<Datagram>() {
     was_told_to_stop = database.upkeep().run(() => serve(options))
