@@ -1,4 +1,5 @@
 // These tests run the real main on a simulated network, disk and clock.
+import sim
 import tasks
 import server/scenarios {
   checkpoint, host, power_loss, run_command, send_sigterm, set_disk_fault, start, wait,
@@ -322,6 +323,18 @@ test "30 tablets behind one address can all record at the same moment" {
     replies = tasks.map_index(30, i => send("t{i} record {i} above natural", tablet: "tablet-{i}"))
     expect replies.all(reply => reply.contains(": recorded #"))
   })
+}
+
+test "a change that's stopped doesn't keep its address's next one from having a turn" {
+  sim.allow_panics(1)
+  with Turns = Lobby<Datagram>() {
+    tasks.isolated(() => {
+      _turn = OpenTurn { address: "a", kind: :change, began: Clock.monotonic() }
+      panic("memory is short")
+    }) catch tasks.StopReport(_) {}
+
+    expect Turns.finish(address: "a", kind: :change) called
+  }
 }
 
 test changes_at_once {
