@@ -18,7 +18,9 @@ None.
 12. A restored observation counts as evidence just as if it had never been withdrawn, under the same number and in the same words.
 13. Restoring one observation never brings back, removes or alters another.
 14. No new observation names a layer that ends in a full stop, or has a source with `formed by` and a number.
-15. Whatever an earlier build confirmed is still there, and a repeat of it gets the reply that it got then.
+15. Whatever the server confirmed before rule 14 is still there, and a repeat of it still gets its first reply.
+16. A few tablets that flood the server don't shut out mine, during the flood or afterward, so long as mine has an address of its own.
+17. An address that waits for each reply, and keeps within `--rate` and its `--share`, has every request answered, whatever the site's size or history.
 
 ## Other rules
 - Anyone may record, withdraw or restore anything.
@@ -37,9 +39,10 @@ None.
 - A withdrawn observation that would be a mistake if it were new, such as `coin from 3300`, can be restored.
 - A restore doesn't rewrite the past. The later pages of a reply, or a repeated refusal, from while the observation was withdrawn still leave it out.
 - Line breaks before and after a request are ignored. One inside it, even in a find's description or a source, gets `several-lines`.
-- A year that's out of range, a second year, or a full stop at the end of a name is checked in its turn among the changes. So it gets `tag-reused` under another change's tag, gets its own error on a full server, and waits behind changes that a slow disk is holding up.
+- A year that's out of range, a second year, or a full stop at the end of a name is checked in its turn among the changes. So it gets `tag-reused` under another change's tag, gets its own error in place of a refusal or `full`, and waits behind changes that a slow disk is holding up.
 - A find with a second year gets `several-years` even if its last word isn't a number, but `bad-find` if its description is too long or unprintable.
 - A `formed by` with several mistakes gets the first of `bad-observation`, `bad-layer`, `bad-source`, `bad-year`, `bad-layer` for a full stop, and `several-years`. It gets that error even if it would clash too.
 - A run of blanks in a source is saved as one space, as in a find's description, and its 200 bytes are counted after that.
 - A list is in the order of its observations' numbers.
 - Every decided change counts toward `--max-changes`, even a withdrawal or a restore that changed nothing. A server that's at the limit still answers questions and repeats, and still withdraws a standing observation. Any new `restore` gets `full` there.
+- An address may send a second's worth of its `--rate` at once.

@@ -66,11 +66,21 @@ To try it, in bash:
     $ ask bo-6 restore 3
     bo-6: restored #3
 
-**One faulty tablet can fill `--max-changes`,** which is one limit for the whole site, since tablets may share a gateway. At the defaults, one that keeps making up tags does so in about 17 minutes, and then everyone's new observations get `full`. To recover, stop that tablet, restart the server on the same `--data` with a larger `--max-changes`, and withdraw whatever the tablet wrongly recorded. Withdrawing alone frees no room. Changes that got `full` can then be sent again.
+**One faulty tablet can fill `--max-changes`,** which is one limit for the whole site, since tablets may share a gateway. At the defaults, one that keeps making up tags does so in about 17 minutes, and then everyone's new observations get `full`. To recover, stop that tablet, restart the server on the same `--data` with a larger `--max-changes`, and withdraw whatever the tablet wrongly recorded. At the default `--rate`, withdrawing it all takes about as long again, if the disk keeps up. Withdrawing alone frees no room. Changes that got `full` can then be sent again.
 
 **An older data folder opens as it is,** and what was withdrawn in it can be restored. But once a `formed by` or a `restore` has been decided, even if it was refused, a build from before that request can't open the folder.
 
-**If the disk hangs,** questions may go unanswered too, once 64 changes or repeats are waiting for it.
+**If the disk hangs,** changes and their repeats wait for it, and questions are still answered.
+
+**Addresses take turns,** and the one that has had the least of the server's time goes next. An address that waits for each reply, and keeps within `--rate` and its `--share`, has every request answered, whatever the site's size or history. One that doesn't wait may lose some: while other addresses want the server too, a request is dropped once it has waited behind half a second of its own address's work.
+
+**So a few floods don't shut out another address.** With the default flags, and four floods of 100 slow requests a second on a sequence of 20,000 layers, a tablet that sends again every 2 s gets each reply within 5 s. From 5 s after they stop, it gets each within 1 s. These limits remain:
+- A search is never cut short, so a reply can wait for one or two from each flood. With four floods on 99,000 layers, the slowest took 1.3 s. The wait grows with the site, and with the number of floods, each of which also leaves about half a second of work when it stops.
+- The socket isn't read during a question's search, so a very fast flood can overflow its buffer, and then anyone's datagrams are lost. Four floods of 5,000 a second did that on 99,000 layers, but not on 20,000.
+- Tablets behind one gateway have one rate, share and turn between them, so one that floods does shut out the others. On a large site their changes are saved one at a time, and each can wait behind one of a flood's.
+- Raising `--rate` also lets an address send more changes to the store at once, so the start of a flood holds up others' changes for longer.
+- Addresses aren't verified, so someone who forges yours, or a great many, can still shut you out. Up to 8,192 requests wait, and any more are dropped.
+- A search still looks through the withdrawn observations of the layers that it reaches. Thousands on one layer make it slower, and that counts toward the asker's share.
 
 ## The protocol
 
@@ -129,7 +139,7 @@ The proofs begin once a request's words have been read, and go on to the bytes t
 - `restore N` brings back observation N in its old words, unless it's refused, and touches no other. N then counts as evidence like any other observation. If N already stands, the answer is `restored` and the site is unchanged.
 - The answer to either is `missing` exactly when there never was an observation N. A change that's `missing` or `refused` leaves the site unchanged.
 - A change is made as it was read, under its own tag. A repeat changes nothing and has the first one's outcome, and a different change under that tag is turned down. A question, a mistake or a later page makes no change.
-- No change records a new find or `formed by` whose year is 0 or outside -9999999 to 2100, or a find in whose description a second year was spotted. Spotting one is only tested. Such an observation uses up no tag, number or room.
+- No change records a new find or `formed by` whose year is 0 or outside -9999999 to 2100, or in whose description or source a second year was spotted. Spotting one is only tested. Nor does any record a new observation that names a layer ending in a full stop. Such an observation uses up no tag, number or room.
 - Any other new change is decided if there's room under `--max-changes`, which counts every decided change. With no room, only the withdrawal of a standing observation is.
 - No change alters a saved outcome, or the earlier states of the site, which later pages and repeated refusals are read from.
 
@@ -144,7 +154,8 @@ The proofs begin once a request's words have been read, and go on to the bytes t
 
 **Each address's share**
 - A datagram is checked against its own address's share, and charged to no other. Charging one address never uses up another's share.
-- The number that was read from `--share` is handed to the code that keeps the shares. How much is charged, and that an address is really held to that percentage, are only tested.
+- A datagram waits for a turn only under its own address, and only once it has passed the check of that address's rate.
+- The numbers that were read from `--rate` and `--share` are handed to the code that keeps the rates and the shares. How much is charged, that an address is really held to those numbers, and whose turn is next, are only tested.
 
 **Where the proofs stop**
 - They assume that the store works as documented, and that the data folder is just as this program wrote it. If a copy that was cut short opens, it has forgotten its later changes, and gives out their numbers again.
@@ -155,21 +166,23 @@ The proofs begin once a request's words have been read, and go on to the bytes t
 ## What's only tested
 
 - Reading requests, tags and `more` words, writing the tag that begins a reply, and the errors' codes.
-- That a data folder from before the rules on years still opens, with all of its finds, and that what an older build withdrew can be restored.
+- That a data folder from before the rules on years and full stops still opens, with all of its observations, and that what an older build withdrew can be restored.
 - That searches end, that a chain has the fewest observations, that of several finds or `formed by`s with one year the nearest is named, and that a list is in order with nothing twice. These, and each change's reply, are compared with a slow model on random sites.
 - That the pages of one reply come from the same lines, that a refusal's later pages can be had, and that a repeated refusal names the same lines as the first.
 - That confirmed changes and refusals survive crashes, power cuts and a failing disk, and that tablets can send at the same time.
 - The flags and their defaults, and raising `--max-changes` at a restart.
-- That each address has its own rate, and that datagrams weigh more on a large site.
-- That an address which floods the server gets about its share of the time, while another's questions are all answered, and that nobody is charged for a slow disk. The test for those questions sends up to 1,000 datagrams a second, on 5,000 layers. At 10,000 a second on 99,000 layers, tried by hand, a quarter of the others' questions were lost. Others can also wait a few seconds for what a flood has queued, and the search for a change that couldn't be saved isn't charged.
-- The built server on one sequence of nearly 100,000 layers, with and without a `formed by`. A request takes time in proportion to what lies beneath its layers, which on such a site is up to about 0.6 s. Once a `formed by` stands, what lies above them counts too, even for a find, and the slowest request that was tried by hand took 1.7 s. A restore makes the same searches as a `record`. Other requests wait meanwhile.
+- That each address has its own rate, and that one which keeps within that and its share is always answered, even after a runaway tablet or beside another's slow search.
+- That floods don't shut out another address, and the times that are given for that above. slow/floods.stet tries each kind of flood, which takes six minutes, so the gate leaves it out. Build it with `stet build slow/floods.stet --dev -o tmp/floods`, and run that in an empty folder, with the server's path in `PROGRAM` and a free port in `PORT`.
+- That an address which floods the server gets about its share of the time, while another's questions are all answered, and that nobody is charged for a slow disk or for another's search. The search for a change that couldn't be saved isn't charged.
+- The built server on one sequence of nearly 100,000 layers, with and without a `formed by`. A request takes time in proportion to what lies beneath its layers, which on such a site is up to about 0.6 s. Once a `formed by` stands, what lies above them counts too, even for a find, and the slowest request that was tried by hand took 1.7 s. A restore makes the same searches as a `record`. Other requests may wait meanwhile.
 
 ## The code
 
 | In src/ | Job |
 |-|-|
 | main, service | The socket, and carrying out a request |
-| share | Each address's share of the server's time |
+| pace, share, timesheet | Each address's rate and share of the server's time, and how long a request took |
+| lobby | The requests that are waiting, and whose turn is next |
 | request, reply | The protocol's text, and the mistakes that a request can have |
 | state | What's saved, and deciding each change once |
 | observation, notebook | The observations, and the site as it was at any revision |

@@ -1,5 +1,5 @@
-// Keeps each address to its share of the server's time. The rate can't do that alone, since it only
-// guesses how long a request will take, and its allowance refills while a slow one runs.
+// Keeps each address to its share of the server's time. The rate can't do that, since it counts a
+// slow search as it does a quick one.
 
 pub type Percent = Int where 1 <= it <= 100
 
