@@ -1,4 +1,5 @@
 // These tests run the real main on a simulated network, disk and clock.
+import io
 import sim
 import tasks
 import server/scenarios {
@@ -1156,5 +1157,69 @@ test "the server stops cleanly when it's told to" {
     since = checkpoint()
     send_sigterm()
     expect since.exit_codes() == [0]
+  })
+}
+
+test "requests at the edges of the protocol are read as README.md says" {
+  with_server(() => {
+    // A repeat is compared as it was read, so a year may be respelled, but a description may not.
+    expect send("a record 1 holds coin from +0330") == "a: recorded #1"
+    expect send("q1 date 1") == "q1: not-before 330 (1)\n#1 1 holds coin from 330"
+    expect send("a record 1 holds coin from 330") == "a: recorded #1"
+    expect send("a record 1 holds Coin from 330").starts_with("a: error tag-reused ")
+
+    // A page may be empty, and its request is read before its revision is looked for.
+    expect send("q2@0.0 list") == "q2@0.0: observations (0)"
+    expect send("q2@1.1 list") == "q2@1.1: observations (1)"
+    expect send("q2@9.0 dig").starts_with("q2@9.0: error usage ")
+
+    // Words are split only at ASCII blanks, and a second request on the line is just text.
+    var diary = Diary {}
+    diary.record("b", "2 holds coin (from 330) and pot from 100", 2)
+    diary.record("c", "2 holds coin from\u{a0}330 and pot from 100", 3)
+    diary.record("d", "2 formed by 200 per map (formed by 79)", 4)
+    diary.record("e", "3 formed by 79 per Pliny f record 3 above 4", 5)
+    diary.check("q3 span 2", "between 100 and 200", [4, 2])
+    diary.check("q4 list 4", "observations", [])
+    expect send("f record 3. holds coin from 330 and pot from 100")
+      .starts_with("f: error several-years ")
+
+    expect send("q5 date 9".pad_end(4_096)) == "q5: unknown (0)"
+    expect send("q5 date 9".pad_end(4_097)) == ""
+  })
+}
+
+test "a flag that's wrong or missing is named, and no data folder is made" {
+  (flags, named) = each(
+    ("--listen 127.0.0.1:8090 --rate 0", "--rate"),
+    ("--listen 127.0.0.1:8090 --share 0", "--share"),
+    ("--listen 127.0.0.1:8090 --share 101", "--share"),
+    ("", "--listen"),
+  )
+  scenarios.run(main, autostart: false, () => {
+    ended = run_command("--data dig {flags}")
+    expect ended.exit_code == 2 and ended.stderr.contains(named)
+    expect not io.exists("dig")
+
+    start(["--data", "dig", "--listen", "127.0.0.1:8090"])
+    expect io.exists("dig")
+  })
+}
+
+test "while the disk hangs, a refusal's page and a mistake are answered, and a slip waits" {
+  with_server(() => {
+    record_all(["a above b"])
+    expect send("r record b above a") == "r: refused (1)\n#1 a above b"
+
+    set_disk_fault(:slow(20s))
+    copies = tasks.map_index(80, i => send("s record c above d", tablet: "copy-{i}"))
+    expect copies.all(reply => reply.is_empty())
+    expect send("r@1.0 record b above a") == "r@1.0: refused (1)\n#1 a above b"
+    expect send("t record a beside b").starts_with("t: error bad-observation ")
+    expect send("u record a holds coin from 3300") == ""
+
+    set_disk_fault(:ok)
+    wait(60s)
+    expect write_bytes("tablet", [], 1s).bytes().starts_with("u: error bad-year ")
   })
 }
