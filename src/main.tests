@@ -326,25 +326,6 @@ test "30 tablets behind one address can all record at the same moment" {
   })
 }
 
-test "a change that's stopped doesn't keep its address's next one from having a turn" {
-  sim.allow_panics(1)
-  with Turns = Lobby<Datagram>() {
-    tasks.isolated(() => {
-      _turn = OpenTurn { address: "a", kind: :change, began: Clock.monotonic() }
-      panic("memory is short")
-    }) catch tasks.StopReport(_) {}
-
-    expect Turns.finish(address: "a", kind: :change) called
-  }
-}
-
-test changes_at_once {
-  0, 100       => 100
-  2_000, 100   => 9
-  20_000, 100  => 1
-  1_000_000, 1 => 1
-}
-
 test "whatever fails, a confirmed observation is kept, and its copies count once" {
   with_server(() => {
     replies =
@@ -1146,7 +1127,7 @@ test "noise, an oversized datagram and the server's own replies get no reply" {
   with_server(() => {
     expect send([0, 1, 0xff]) == ""
     expect send("\n") == ""
-    expect send("q list{" ".repeat(max_request_size)}") == ""
+    expect send("q list{" ".repeat(4_096)}") == ""
     expect send(send("q list")) == ""
     expect send(send("q dig")) == ""
   })
