@@ -4,6 +4,8 @@
 // A panic in a method that edits the lobby would end the server.
 must only panic explicitly
 
+import ./pace { PerSecond }
+
 // Further changes wait here for the disk, while questions go on.
 pub const max_open_changes = 64
 
@@ -17,6 +19,17 @@ const max_backlog = 500ms
 
 // A change that takes longer than this gains little by sharing a sync of the disk.
 const slow_change = 10ms
+
+// How many observations an address's open changes may search between them, for each datagram a
+// second of the rate. That's 20,000 at the default rate of 100.
+const searchable_per_rate = 200
+
+// How many changes one address may have open. Those can share a sync of the disk, but each may
+// search the whole site while other addresses' changes wait. So it's a second's worth on a new
+// site, and falls to one as the site grows.
+pub fn changes_at_once(revision: Size, rate: PerSecond) -> Int {
+  max(rate / (1 + revision / searchable_per_rate), 1)
+}
 
 // A question is answered at one stretch. A change stays open until the store has decided and saved
 // it, and other requests have their turns meanwhile.
@@ -38,6 +51,13 @@ type Line<T> {
 }
 
 fn Line.waiting(self) -> Int { @questions.size + @changes.size }
+
+fn Line.is_idle(self) -> Bool { @waiting() == 0 and @open_changes <= 0 }
+
+fn Line.next_kind(self, takes_questions: Bool, takes_changes: Bool) -> Kind? {
+  if takes_changes and not @changes.is_empty() { return :change }
+  if takes_questions and not @questions.is_empty() { :question } else { none }
+}
 
 pub type Lobby<T> {
   lines: Map<Text, Line<T>> = Map(),
@@ -63,10 +83,22 @@ pub fn Lobby.join(edit self, address: Str, kind: Kind, take request: T) {
   }
 }
 
-// Gives a turn to the address that has had the least work, of those that can use one. The store
-// decides changes in the order that it gets them, so its queue has to be kept short. An address may
-// have `changes_each` open, and those whose changes are slow go one at a time.
+// Begins the next turn, if any address can use one. Each may have `changes_each` changes open.
 pub fn Lobby.next_turn(edit self, now: MonotonicTime, changes_each: Int) -> Turn<T>? {
+  choice = @choose(now, changes_each)
+  @forget_idle_lines(is_turn_given: choice is not none)
+  Choice { address, kind, lead } = try choice
+  @lower_leads(lead)
+  request = @take_request(address, kind)
+  Turn { address, kind, request }
+}
+
+data Choice { address: Text, kind: Kind, lead: Duration }
+
+// Chooses the address that has had the least work, of those that can use a turn. The store decides
+// changes in the order that it gets them, so its queue has to be kept short. That's why addresses
+// whose changes are slow go to it one at a time.
+fn Lobby.choose(self, now: MonotonicTime, changes_each: Int) -> Choice? {
   takes_questions = @pause_left(now) is none
   is_store_busy = @lines.any((_, line) => line.was_last_change_slow and line.open_changes > 0)
   ready = @lines.filter_map((address, line) => {
@@ -76,15 +108,25 @@ pub fn Lobby.next_turn(edit self, now: MonotonicTime, changes_each: Int) -> Turn
     some((line.lead, address[..], try line.next_kind(takes_questions, takes_changes)))
   })
 
-  (lead, first, kind) = ready.min_by(candidate => candidate.0) else {
-    @forget_idle_lines(keeps_leads: @waiting > 0)
-    return none
-  }
+  (lead, address, kind) = try ready.min_by(candidate => candidate.0)
+  Choice { address, kind, lead }
+}
 
-  address: Text = first
-  @forget_idle_lines(keeps_leads: @lines.size <= max_waiting)
-  for _, edit other in @lines { other.lead = max(other.lead - lead, 0s) }
+// While others wait, an idle address keeps its lead. Otherwise one that asked slow questions one at
+// a time would always be first. But a new address's turn lowers no lead, so a stream of forged ones
+// would fill the memory. So a turn that finds too many lines forgets all of the idle ones.
+fn Lobby.forget_idle_lines(edit self, is_turn_given: Bool) {
+  has_too_many = is_turn_given and @lines.size > max_waiting
+  keeps_leads = @waiting > 0 and not has_too_many
+  @lines.retain((_, line) => not line.is_idle() or (keeps_leads and line.lead > 0s))
+}
 
+// Leads are counted from the address whose turn is beginning, so a new one starts level with it.
+fn Lobby.lower_leads(edit self, amount: Duration) {
+  for _, edit line in @lines { line.lead = max(line.lead - amount, 0s) }
+}
+
+fn Lobby.take_request(edit self, address: Str, kind: Kind) -> T {
   edit line = @lines.get(address) else panic("a line that's waiting is kept")
   entry = match kind {
     :question => line.questions.pop_front()
@@ -96,20 +138,7 @@ pub fn Lobby.next_turn(edit self, now: MonotonicTime, changes_each: Int) -> Turn
   }
 
   @waiting -= 1
-  Turn { address, kind, request: (entry else panic("the line has that kind waiting")).request }
-}
-
-fn Line.next_kind(self, takes_questions: Bool, takes_changes: Bool) -> Kind? {
-  if takes_changes and not @changes.is_empty() { return :change }
-  if takes_questions and not @questions.is_empty() { :question } else { none }
-}
-
-// While others wait, an address keeps its lead between requests. Otherwise one that asked slow
-// questions one at a time would always be first.
-fn Lobby.forget_idle_lines(edit self, keeps_leads: Bool) {
-  @lines.retain((_, line) => {
-    line.waiting() > 0 or line.open_changes > 0 or (keeps_leads and line.lead > 0s)
-  })
+  (entry else panic("the line has that kind waiting")).request
 }
 
 // Ends a turn, which took `worked` of the server's time.

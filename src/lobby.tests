@@ -92,6 +92,13 @@ test "floods leave room for a tablet, and forged addresses can't fill the memory
   expect desk.lobby.waiting == 8_192
 }
 
+test "forged addresses that have had their turns are forgotten, though someone is always waiting" {
+  var desk = Desk()
+  for forged in 0..8_192 { desk.lobby.lines["{forged}"] = Line { lead: 1ms } }
+  desk.ask("tablet", 1ms, 2)
+  expect desk.answer() == "tablet" and desk.lobby.lines.size == 1
+}
+
 test "while a change is open, the store gets as much time as the last question took" {
   var desk = Desk()
   desk.lobby.join("tablet", :change, 0s)
@@ -124,6 +131,13 @@ test "floods of slow changes go to the store one at a time, and a tablet's needn
     lobby.finish(flood, :change, 100ms, now)
     lobby.finish("tablet", :change, 1ms, now)
   }
+}
+
+test changes_at_once {
+  0, 100       => 100
+  2_000, 100   => 9
+  20_000, 100  => 1
+  1_000_000, 1 => 1
 }
 
 type Event = arrive(address: u8, kind: Kind, times: u8) | save(pick: u8)

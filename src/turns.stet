@@ -58,18 +58,11 @@ fn admit_arrivals(socket: net.Socket) {
   Paces.catch_up()
 }
 
-// How many changes one address may have open. Those can share a sync of the disk, but each may
-// search the whole site while other addresses' changes wait. At the default rate, this keeps them
-// to searching 20,000 observations between them, or else to one change.
-fn changes_at_once(revision: Int, per_second: PerSecond) -> Int {
-  max(per_second / (1 + revision / 200), 1)
-}
-
 fn wait_for_turn(socket: net.Socket, rate: PerSecond) -> tasks.Next<Turn<Datagram>> {
   while tasks.yield_now() {
     admit_arrivals(socket)
     now = Clock.monotonic()
-    changes_each = changes_at_once(database.state().notebook.revision, rate)
+    changes_each = lobby.changes_at_once(database.state().notebook.revision, rate)
     if Turns.next_turn(now, changes_each) is some(turn) { return :ok(turn) }
 
     // Nobody can have a turn until the lobby's pause is over, a change ends or a datagram comes.

@@ -11,10 +11,3 @@ test "a change that's stopped doesn't keep its address's next one from having a 
     expect Turns.finish(address: "a", kind: :change) called
   }
 }
-
-test changes_at_once {
-  0, 100       => 100
-  2_000, 100   => 9
-  20_000, 100  => 1
-  1_000_000, 1 => 1
-}
