@@ -6,52 +6,18 @@ import server/scenarios {
   checkpoint, host, power_loss, run_command, send_sigterm, set_disk_fault, start, wait,
   udp_connect_to, write_bytes, write_file,
 }
+import ./scenes/stage {
+  chain_of, Diary, late_reply, read_on, record_all, restart_after_power_cut, send, send_together,
+  start_with, with_flags, with_older_folder, with_server,
+}
 
 with scenarios
-
-fn with_server(scenario: fn()) { with_flags([], scenario) }
-
-fn with_flags(flags: List<Str>, scenario: fn()) {
-  scenarios.run(main, settings: flags + ["--listen", "127.0.0.1:8090"], scenario)
-}
-
-// Sends one datagram, and returns the reply without its last newline. It's empty if none came.
-fn send(datagram: [u8], tablet: Str = "tablet") -> Text {
-  udp_connect_to(tablet, 8090)
-  write_bytes(tablet, datagram, 5s).bytes().utf8_lossy().trim_suffix("\n")
-}
-
-// Fills an empty notebook, so the observations are numbered from 1.
-fn record_all(observations: List<Text>) {
-  for i, text in observations {
-    expect send("setup-{i} record {text}") == "setup-{i}: recorded #{i + 1}"
-  }
-}
-
-// The lines that cite what `record_all` recorded.
-fn numbered(observations: [Text]) -> List<Text> {
-  List.filled_by(observations.size, i => "#{i + 1} {observations[i]}")
-}
-
-// Asks for the pages that follow `first_page`, and returns the lines of evidence on all of them.
-fn read_on(first_page: Str, question: Str) -> List<Text> {
-  var page: Text = first_page, evidence = List<Text>()
-  loop {
-    for line in page.lines() {
-      if line.starts_with("#") { evidence.push(line) }
-    }
-
-    heading: Text = page.lines().last()?.strip_prefix("more ") else return evidence
-    page = send("{heading} {question}")
-  }
-}
 
 test "observations are numbered, and survive a power cut" {
   with_server(() => {
     expect send("a1 record 101 above 102") == "a1: recorded #1"
     expect send("a2 record 103 cuts 101") == "a2: recorded #2"
-    power_loss()
-    start([])
+    restart_after_power_cut()
     expect send("a3 record 102 equals 205") == "a3: recorded #3"
     expect send("q list")
       == "q: observations (3)\n#1 101 above 102\n#2 103 cuts 101\n#3 102 equals 205"
@@ -78,10 +44,9 @@ test "a contradiction is refused with the chain that it contradicts" {
 }
 
 test "when three tablets close a loop at once, just one is refused" {
+  requests = List.filled_by(3, i => "t{i} record {i} above {(i + 1) % 3}")
   with_server(() => {
-    replies = simulate(only: [], () => tasks.map_index(3, i => {
-      send("t{i} record {i} above {(i + 1) % 3}", tablet: "tablet-{i}")
-    }))
+    replies = simulate(only: [], () => send_together(requests))
 
     expect replies.count(reply => reply.contains(": recorded #")) == 2
     expect replies.count(reply => reply.contains(": refused (2)\n")) == 1
@@ -147,46 +112,43 @@ test "a layer's own observations are listed, once each" {
 
 test "a long chain's pages fit together, though it's broken between them" {
   with_server(() => {
-    record_all(List.filled_by(150, i => "{i} above {i + 1}"))
+    diary = record_all(chain_of(150))
     asked = each("compare 0 150", "record 150 above 0", "list")
     first_page = send("q {asked}")
     expect first_page.contains("(150)\n") and first_page.contains("\nmore q@150.")
 
     expect send("w withdraw 120") == "w: withdrawn #120"
     expect send("r record 1 above 100") == "r: recorded #152"
-    expect read_on(first_page, asked) == List.filled_by(150, i => "#{i + 1} {i} above {i + 1}")
+    expect read_on(first_page, asked) == diary.lines_up_to(150)
     expect send("later compare 0 150") == "later: unknown (0)"
   })
 }
 
 test "a date's pages lead all the way to its find, though that's withdrawn between them" {
   with_server(() => {
-    observations = List.filled_by(150, i => "{i} above {i + 1}") + ["150 holds coin from 330"]
-    record_all(observations)
+    diary = record_all(chain_of(150) + ["150 holds coin from 330"])
     first_page = send("q date 0")
     expect first_page.starts_with("q: not-before 330 (151)\n")
     expect first_page.contains("\nmore q@151.")
 
     expect send("w withdraw 151") == "w: withdrawn #151"
     expect send("r record 0 holds pipe from 1600") == "r: recorded #153"
-    expect read_on(first_page, "date 0") == numbered(observations)
+    expect read_on(first_page, "date 0") == diary.lines_up_to(151)
     expect send("later date 0") == "later: not-before 1600 (1)\n#153 0 holds pipe from 1600"
   })
 }
 
 test "the pages of a layer's list fit together, across changes and a power cut" {
   with_server(() => {
-    observations = List.filled_by(150, i => "pit cuts {i}")
-    record_all(observations + ["1 above 2"])
+    diary = record_all(List.filled_by(150, i => "pit cuts {i}") + ["1 above 2"])
     first_page = send("q list pit")
     expect first_page.starts_with("q: observations (150)\n")
     expect first_page.contains("\nmore q@151.")
 
     expect send("w withdraw 120") == "w: withdrawn #120"
     expect send("r record turf above pit") == "r: recorded #153"
-    power_loss()
-    start([])
-    expect read_on(first_page, "list pit") == numbered(observations)
+    restart_after_power_cut()
+    expect read_on(first_page, "list pit") == diary.lines_up_to(150)
   })
 }
 
@@ -205,8 +167,7 @@ test "a page that doesn't exist is an error, and asking for one changes nothing"
 test "a repeat gets the first reply, even after a power cut" {
   with_server(() => {
     expect send("a1 record a above b") == "a1: recorded #1"
-    power_loss()
-    start([])
+    restart_after_power_cut()
     expect send("a1 record A above B", tablet: "new-port") == "a1: recorded #1"
     expect send("q list") == "q: observations (1)\n#1 a above b"
   })
@@ -217,14 +178,12 @@ test "a repeated refusal names its first chain after a power cut, though that's 
     record_all(["a above b", "b above c"])
     refusal = "r: refused (2)\n#1 a above b\n#2 b above c"
     expect send("r record c above a") == refusal
-    power_loss()
-    start([])
+    restart_after_power_cut()
     expect send("w withdraw 1") == "w: withdrawn #1"
     expect send("r record c above a") == refusal
 
     expect send("shorter record a cuts c") == "shorter: recorded #4"
-    power_loss()
-    start([])
+    restart_after_power_cut()
     expect send("r record c above a") == refusal
     expect send("new record c above a") == "new: refused (1)\n#4 a cuts c"
   })
@@ -297,41 +256,35 @@ test "a repeat isn't confirmed while the first copy is still being saved" {
     }
 
     wait(10s)
-    for _ in 0..3 {
-      expect write_bytes("tablet", [], 1s).bytes() == "a1: recorded #1\n"
-    }
+    for _ in 0..3 { expect late_reply() == "a1: recorded #1\n" }
   })
 }
 
 test "questions are answered however many changes wait for the disk" {
   with_server(() => {
     set_disk_fault(:slow(20s))
-    copies = tasks.map_index(80, i => send("a1 record a above b", tablet: "copy-{i}"))
+    copies = send_together(List.filled(80, "a1 record a above b"))
     expect copies.all(reply => reply.is_empty())
     expect send("q list") == "q: observations (0)"
 
     set_disk_fault(:ok)
     wait(60s)
-    for i in 0..80 {
-      expect write_bytes("copy-{i}", [], 1s).bytes() == "a1: recorded #1\n"
-    }
+    for i in 0..80 { expect late_reply("tablet-{i}") == "a1: recorded #1\n" }
   })
 }
 
 test "30 tablets behind one address can all record at the same moment" {
   with_server(() => {
     set_disk_fault(:slow(500ms))
-    replies = tasks.map_index(30, i => send("t{i} record {i} above natural", tablet: "tablet-{i}"))
+    replies = send_together(List.filled_by(30, i => "t{i} record {i} above natural"))
     expect replies.all(reply => reply.contains(": recorded #"))
   })
 }
 
 test "whatever fails, a confirmed observation is kept, and its copies count once" {
   with_server(() => {
-    replies =
-      simulate(() => tasks.map_index(2, i => send("a1 record a above b", tablet: "copy-{i}")))
-    power_loss()
-    start([])
+    replies = simulate(() => send_together(List.filled(2, "a1 record a above b")))
+    restart_after_power_cut()
 
     just_one = "q: observations (1)\n#1 a above b"
     if replies.has("a1: recorded #1") { expect send("q list") == just_one }
@@ -344,8 +297,7 @@ test "whatever fails, a confirmed withdrawal is kept" {
   with_server(() => {
     record_all(["a above b"])
     reply = simulate(() => send("w withdraw 1", tablet: "other"))
-    power_loss()
-    start([])
+    restart_after_power_cut()
     if reply == "w: withdrawn #1" { expect send("q compare a b") == "q: unknown (0)" }
   })
 }
@@ -354,8 +306,7 @@ test "whatever fails, a refusal that was sent is final" {
   with_server(() => {
     record_all(["a above b"])
     reply = simulate(() => send("r record b above a", tablet: "other"))
-    power_loss()
-    start([])
+    restart_after_power_cut()
 
     expect send("w withdraw 1") == "w: withdrawn #1"
     if reply.starts_with("r: refused") { expect send("r record b above a") == reply }
@@ -400,7 +351,7 @@ test "a server stays full across a restart, until its limit is raised" {
     start([])
     expect send("r record b above c").starts_with("r: error full ")
 
-    start(["--max-changes", "2", "--listen", "127.0.0.1:8090"])
+    start_with(["--max-changes", "2"])
     expect send("r record b above c") == "r: recorded #2"
     expect send("s record c above d").starts_with("s: error full ")
     expect send("q list") == "q: observations (2)\n#1 a above b\n#2 b above c"
@@ -409,7 +360,7 @@ test "a server stays full across a restart, until its limit is raised" {
 
 test "an address that sends too fast is ignored until it slows down" {
   with_flags(["--rate", "2"], () => {
-    replies = tasks.map_index(5, i => send("r{i} record a above b", tablet: "port-{i}"))
+    replies = send_together(List.filled_by(5, i => "r{i} record a above b"))
     expect replies.count(reply => reply.is_empty()) == 3
     expect send("q list").starts_with("q: observations (2)\n")
   })
@@ -441,7 +392,7 @@ test "a runaway tablet doesn't use up another address's rate" {
 // Waits for a fresh allowance, and then asks the questions all at once.
 fn answers_to_a_burst(questions: Int = 30) -> Int {
   wait(2s)
-  tasks.map_index(questions, i => send("q date x", tablet: "port-{i}")).count(reply => reply != "")
+  send_together(List.filled(questions, "q date x")).count(reply => reply != "")
 }
 
 test "an address gets 100 answers at once by default" {
@@ -451,14 +402,14 @@ test "an address gets 100 answers at once by default" {
 test "an address gets just its rate, whatever the site's size or history" {
   set_time_limit(120s)
   with_flags(["--rate", "10000"], () => {
-    record_all(List.filled_by(1_999, i => "{i} above {i + 1}"))
-    start(["--rate", "20", "--listen", "127.0.0.1:8090"])
+    record_all(chain_of(1_999))
+    start_with(["--rate", "20"])
     expect answers_to_a_burst() == 20
     expect send("w withdraw 1") == "w: withdrawn #1"
     expect answers_to_a_burst() == 20
     start([])
     expect answers_to_a_burst() == 20
-    start(["--rate", "1", "--listen", "127.0.0.1:8090"])
+    start_with(["--rate", "1"])
     expect answers_to_a_burst() == 1
   })
 }
@@ -481,7 +432,7 @@ test "--share is read as it's given, and is 50 by default" {
 test "waiting for a slow disk doesn't use up an address's share of the time" {
   with_flags(["--share", "1"], () => {
     set_disk_fault(:slow(1s))
-    record_all(List.filled_by(10, i => "{i} above {i + 1}"))
+    record_all(chain_of(10))
   })
 }
 
@@ -550,7 +501,7 @@ test "two finds on one line aren't taken for one" {
 
 test "an impossible year doesn't date a layer" {
   with_server(() => {
-    record_all(List.filled_by(4, i => "{i} above {i + 1}"))
+    record_all(chain_of(4))
     for year in ["3300", "2101", "0", "-0", "-10000000", "99999999999"] {
       expect send("e record 10 holds coin from {year}")
         == "e: error bad-year a year is -9999999 to 2100, negative for BC, and not 0"
@@ -588,8 +539,7 @@ test "a slip that's turned down takes no room, and is told why when the server o
 test "a `formed by` is numbered, listed, saved, repeated and withdrawn" {
   with_server(() => {
     record_all(["1 above 2", "1 FORMED BY -44 PER Survey from 1750"])
-    power_loss()
-    start([])
+    restart_after_power_cut()
     expect send("q list 1")
       == "q: observations (2)\n#1 1 above 2\n#2 1 formed by -44 per Survey from 1750"
     expect send("w withdraw 2") == "w: withdrawn #2"
@@ -707,15 +657,12 @@ test "a span has the ends that are known, each with its lines" {
 
 test "a span's pages run from its `formed by` to its find, though that's withdrawn between them" {
   with_server(() => {
-    observations = ["0 formed by 79 per map"]
-      + List.filled_by(150, i => "{i} above {i + 1}")
-      + ["150 holds coin from 60"]
-    record_all(observations)
+    diary = record_all(["0 formed by 79 per map"] + chain_of(150) + ["150 holds coin from 60"])
     first_page = send("q span 100")
     expect first_page.starts_with("q: between 60 and 79 (152)\n")
 
     expect send("w withdraw 1") == "w: withdrawn #1"
-    expect read_on(first_page, "span 100") == numbered(observations)
+    expect read_on(first_page, "span 100") == diary.lines_up_to(152)
   })
 }
 
@@ -732,11 +679,13 @@ test "a clash counts toward the limit, and a mistyped year doesn't" {
 }
 
 test "when three tablets would make the years clash at once, just one is refused" {
-  observations = ["a formed by 79 per map", "a above b", "b holds coin from 330"]
+  requests: List<Text> = [
+    "t0 record a formed by 79 per map",
+    "t1 record a above b",
+    "t2 record b holds coin from 330",
+  ]
   with_server(() => {
-    replies = simulate(only: [], () => tasks.map_index(3, i => {
-      send("t{i} record {observations[i]}", tablet: "tablet-{i}")
-    }))
+    replies = simulate(only: [], () => send_together(requests))
 
     expect replies.count(reply => reply.contains(": recorded #")) == 2
     expect replies.count(reply => reply.contains(": refused (2)\n")) == 1
@@ -745,32 +694,18 @@ test "when three tablets would make the years clash at once, just one is refused
 
 test "the pages of an order or a clash by years fit together, across a withdrawal and a power cut" {
   with_server(() => {
-    earliest = List.filled_by(75, i => "a{i} above a{i + 1}") + ["a75 holds coin from 330"]
-    latest = ["b0 formed by 79 per map"] + List.filled_by(75, i => "b{i} above b{i + 1}")
-    record_all(earliest + latest)
+    earliest = chain_of(75, trench: "a") + ["a75 holds coin from 330"]
+    latest = ["b0 formed by 79 per map"] + chain_of(75, trench: "b")
+    diary = record_all(earliest + latest)
     asked = each("compare b75 a0", "record b75 above a0")
     first_page = send("q {asked}")
     expect first_page.contains("(152)\n")
 
     expect send("w withdraw 77") == "w: withdrawn #77"
-    power_loss()
-    start([])
-    expect read_on(first_page, asked) == numbered(earliest + latest)
+    restart_after_power_cut()
+    expect read_on(first_page, asked) == diary.lines_up_to(152)
     expect send("later compare b75 a0") == "later: unknown (0)"
   })
-}
-
-// The lines that cite what's been recorded so far, under their numbers.
-type Diary { lines: Map<Int, Text> = Map() }
-
-fn Diary.record(edit self, tag: Str, words: Str, number: Int) {
-  expect send("{tag} record {words}") == "{tag}: recorded #{number}"
-  @lines[number] = "#{number} {words}"
-}
-
-fn Diary.check(self, asked: Str, verdict: Str, cited: List<Int>) {
-  lines = cited.map(number => "\n{@lines[number]}").join("")
-  expect send(asked) == "{asked.cut(' ').0}: {verdict} ({cited.size}){lines}"
 }
 
 test "a dig under the ash of 79 keeps its dates and its sequence in agreement" {
@@ -813,8 +748,7 @@ test "a dig under the ash of 79 keeps its dates and its sequence in agreement" {
     diary.check("q13 compare 2 7", "unknown", [])
     diary.check("q14 span 2", "not-before 79", [5])
     diary.check("q15 compare 3 7", "older", [6, 7, 10])
-    power_loss()
-    start([])
+    restart_after_power_cut()
     diary.check("j record 2 cuts 7", "refused", [6, 7, 4, 1])
     diary.record("s", "2 cuts 7", 13)
 
@@ -861,8 +795,7 @@ test "a withdrawal is undone under the same number, in the same words and place"
     expect send("s withdraw 2") == "s: withdrawn #2"
     diary.check("q8 compare 1 3", "unknown", [])
     expect send("t restore 2") == "t: restored #2"
-    power_loss()
-    start([])
+    restart_after_power_cut()
     diary.check("q9 compare 1 3", "younger", [1, 2])
     diary.record("u", "5 above 6", 15)
   })
@@ -899,8 +832,7 @@ test "a restore is refused while what's been recorded since contradicts it" {
     diary.check("q list", "observations", [2, 4])
 
     expect send("f withdraw 4") == "f: withdrawn #4"
-    power_loss()
-    start([])
+    restart_after_power_cut()
     diary.check("e restore 1", "refused", conflict[..])
     expect send("g restore 1") == "g: restored #1"
     diary.check("e restore 1", "refused", conflict[..])
@@ -949,16 +881,14 @@ test "every decided restore counts toward the limit, and its repeats don't" {
 
 test "a later page or a repeated refusal doesn't gain what's been restored since" {
   with_server(() => {
-    chain = List.filled_by(150, i => "{i} above {i + 1}")
-    record_all(chain + ["0 cuts 150"])
+    diary = record_all(chain_of(150) + ["0 cuts 150"])
     expect send("w withdraw 151") == "w: withdrawn #151"
     asked = each("compare 0 150", "record 150 above 0", "list")
     first_page = send("q {asked}")
 
     expect send("r restore 151") == "r: restored #151"
-    power_loss()
-    start([])
-    expect read_on(first_page, asked) == numbered(chain)
+    restart_after_power_cut()
+    expect read_on(first_page, asked) == diary.lines_up_to(150)
     if asked.starts_with("record") { expect send("q {asked}") == first_page }
     expect send("later compare 0 150") == "later: younger (1)\n#151 0 cuts 150"
   })
@@ -966,8 +896,7 @@ test "a later page or a repeated refusal doesn't gain what's been restored since
 
 test "a refused restore has pages, and asking for one restores nothing" {
   with_server(() => {
-    chain = List.filled_by(150, i => "{i} above {i + 1}")
-    record_all(chain)
+    diary = record_all(chain_of(150))
     expect send("a withdraw 120") == "a: withdrawn #120"
     expect send("b record 150 above 0") == "b: recorded #152"
     expect send("c withdraw 152") == "c: withdrawn #152"
@@ -976,7 +905,7 @@ test "a refused restore has pages, and asking for one restores nothing" {
     expect first_page.starts_with("e: refused (150)\n") and first_page.contains("\nmore e@154.")
 
     expect send("f withdraw 120") == "f: withdrawn #120"
-    expect read_on(first_page, "restore 152") == numbered(chain)
+    expect read_on(first_page, "restore 152") == diary.lines_up_to(150)
     for revision in [150, 152, 153, 155, 156] {
       expect send("g@{revision}.0 restore 152").contains(": error bad-page ")
     }
@@ -986,16 +915,14 @@ test "a refused restore has pages, and asking for one restores nothing" {
 }
 
 test "when two restores and a new observation close a loop at once, just one is refused" {
-  changes = ["restore 1", "restore 2", "record c above a"]
+  requests: List<Text> = ["t0 restore 1", "t1 restore 2", "t2 record c above a"]
   with_server(() => {
     record_all(["a above b", "b above c"])
     for number in 1..=2 {
       expect send("w{number} withdraw {number}").contains(": withdrawn #")
     }
 
-    replies = simulate(only: [], () => tasks.map_index(3, i => {
-      send("t{i} {changes[i]}", tablet: "tablet-{i}")
-    }))
+    replies = simulate(only: [], () => send_together(requests))
 
     expect replies.count(reply => reply.contains(": refused (2)\n")) == 1
     expect send("q list").starts_with("q: observations (2)\n")
@@ -1006,9 +933,8 @@ test "whatever fails, a confirmed restore is kept, and its copies count once" {
   with_server(() => {
     record_all(["a above b"])
     expect send("w withdraw 1") == "w: withdrawn #1"
-    replies = simulate(() => tasks.map_index(2, i => send("r restore 1", tablet: "copy-{i}")))
-    power_loss()
-    start([])
+    replies = simulate(() => send_together(List.filled(2, "r restore 1")))
+    restart_after_power_cut()
 
     if replies.has("r: restored #1") {
       expect send("q list") == "q: observations (1)\n#1 a above b"
@@ -1025,10 +951,7 @@ test "whatever fails, a confirmed restore is kept, and its copies count once" {
 const false_dates = embed "golden/false-dates/"
 
 test "finds that were saved before their years were checked still stand, and repeat" {
-  scenarios.run(main, autostart: false, () => {
-    for (name, bytes) in false_dates { write_file("data/{name}", bytes) }
-    start(["--listen", "127.0.0.1:8090"])
-
+  with_older_folder(false_dates, () => {
     slip = "1 holds coin from 3300"
     both = "2 holds coin from 330 and pot from 100"
     expect send("q list") == "q: observations (2)\n#1 {slip}\n#2 {both}"
@@ -1040,18 +963,14 @@ test "finds that were saved before their years were checked still stand, and rep
     expect send("z record {both}").starts_with("z: error several-years ")
     expect send("z withdraw 1") == "z: withdrawn #1"
 
-    power_loss()
-    start([])
+    restart_after_power_cut()
     expect send("x record {slip}") == "x: recorded #1"
     expect send("q date 1") == "q: unknown (0)"
   })
 }
 
 test "an older folder's find counts at the year that was saved, until it's withdrawn" {
-  scenarios.run(main, autostart: false, () => {
-    for (name, bytes) in false_dates { write_file("data/{name}", bytes) }
-    start(["--listen", "127.0.0.1:8090"])
-
+  with_older_folder(false_dates, () => {
     refusal = "u: refused (1)\n#1 1 holds coin from 3300"
     expect send("u record 1 formed by 2100 per map") == refusal
     expect send("w withdraw 1") == "w: withdrawn #1"
@@ -1065,18 +984,14 @@ test "an older folder's find counts at the year that was saved, until it's withd
 const withdrawn_folder = embed "golden/withdrawn/"
 
 test "what an older folder had withdrawn can be restored, even a find that wouldn't be taken now" {
-  scenarios.run(main, autostart: false, () => {
-    for (name, bytes) in withdrawn_folder { write_file("data/{name}", bytes) }
-    start(["--listen", "127.0.0.1:8090"])
-
+  with_older_folder(withdrawn_folder, () => {
     expect send("r restore 1") == "r: refused (1)\n#9 1 formed by 2100 per map"
     expect send("w withdraw 9") == "w: withdrawn #9"
     for number in reverse 1..=4 {
       expect send("r{number} restore {number}") == "r{number}: restored #{number}"
     }
 
-    power_loss()
-    start([])
+    restart_after_power_cut()
     expect send("w3 withdraw 3") == "w3: withdrawn #3"  // This is a late copy.
     expect read_on(send("q list"), "list") == [
       "#1 1 holds coin from 3300",
@@ -1095,10 +1010,7 @@ test "what an older folder had withdrawn can be restored, even a find that would
 const slips_folder = embed "golden/slips/"
 
 test "slips that were saved before they were checked still count, repeat, and can be restored" {
-  scenarios.run(main, autostart: false, () => {
-    for (name, bytes) in slips_folder { write_file("data/{name}", bytes) }
-    start(["--listen", "127.0.0.1:8090"])
-
+  with_older_folder(slips_folder, () => {
     stray = "1 above 2."
     both = "3 formed by 1900 per map and formed by 79 per Pliny"
     for round in 0..2 {
@@ -1117,8 +1029,7 @@ test "slips that were saved before they were checked still count, repeat, and ca
         expect send("w{tag} restore {number}") == "w{tag}: restored #{number}"
       }
 
-      power_loss()
-      start([])
+      restart_after_power_cut()
     }
   })
 }
@@ -1182,7 +1093,7 @@ test "a flag that's wrong or missing is named, and no data folder is made" {
     expect ended.exit_code == 2 and ended.stderr.contains(named)
     expect not io.exists("dig")
 
-    start(["--data", "dig", "--listen", "127.0.0.1:8090"])
+    start_with(["--data", "dig"])
     expect io.exists("dig")
   })
 }
@@ -1193,7 +1104,7 @@ test "while the disk hangs, a refusal's page and a mistake are answered, and a s
     expect send("r record b above a") == "r: refused (1)\n#1 a above b"
 
     set_disk_fault(:slow(20s))
-    copies = tasks.map_index(80, i => send("s record c above d", tablet: "copy-{i}"))
+    copies = send_together(List.filled(80, "s record c above d"))
     expect copies.all(reply => reply.is_empty())
     expect send("r@1.0 record b above a") == "r@1.0: refused (1)\n#1 a above b"
     expect send("t record a beside b").starts_with("t: error bad-observation ")
@@ -1201,6 +1112,6 @@ test "while the disk hangs, a refusal's page and a mistake are answered, and a s
 
     set_disk_fault(:ok)
     wait(60s)
-    expect write_bytes("tablet", [], 1s).bytes().starts_with("u: error bad-year ")
+    expect late_reply().starts_with("u: error bad-year ")
   })
 }
