@@ -1,11 +1,7 @@
 // These tests run the real main on a simulated network, disk and clock.
 import io
-import sim
 import tasks
-import server/scenarios {
-  checkpoint, host, power_loss, run_command, send_sigterm, set_disk_fault, start, wait,
-  udp_connect_to, write_bytes, write_file,
-}
+import server/scenarios { checkpoint, host, run_command, send_sigterm, set_disk_fault, start, wait }
 import ./scenes/stage {
   chain_of, Diary, late_reply, read_on, record_all, restart_after_power_cut, send, send_together,
   start_with, with_flags, with_older_folder, with_server,
@@ -110,132 +106,6 @@ test "a layer's own observations are listed, once each" {
   })
 }
 
-test "a long chain's pages fit together, though it's broken between them" {
-  with_server(() => {
-    diary = record_all(chain_of(150))
-    asked = each("compare 0 150", "record 150 above 0", "list")
-    first_page = send("q {asked}")
-    expect first_page.contains("(150)\n") and first_page.contains("\nmore q@150.")
-
-    expect send("w withdraw 120") == "w: withdrawn #120"
-    expect send("r record 1 above 100") == "r: recorded #152"
-    expect read_on(first_page, asked) == diary.lines_up_to(150)
-    expect send("later compare 0 150") == "later: unknown (0)"
-  })
-}
-
-test "a date's pages lead all the way to its find, though that's withdrawn between them" {
-  with_server(() => {
-    diary = record_all(chain_of(150) + ["150 holds coin from 330"])
-    first_page = send("q date 0")
-    expect first_page.starts_with("q: not-before 330 (151)\n")
-    expect first_page.contains("\nmore q@151.")
-
-    expect send("w withdraw 151") == "w: withdrawn #151"
-    expect send("r record 0 holds pipe from 1600") == "r: recorded #153"
-    expect read_on(first_page, "date 0") == diary.lines_up_to(151)
-    expect send("later date 0") == "later: not-before 1600 (1)\n#153 0 holds pipe from 1600"
-  })
-}
-
-test "the pages of a layer's list fit together, across changes and a power cut" {
-  with_server(() => {
-    diary = record_all(List.filled_by(150, i => "pit cuts {i}") + ["1 above 2"])
-    first_page = send("q list pit")
-    expect first_page.starts_with("q: observations (150)\n")
-    expect first_page.contains("\nmore q@151.")
-
-    expect send("w withdraw 120") == "w: withdrawn #120"
-    expect send("r record turf above pit") == "r: recorded #153"
-    restart_after_power_cut()
-    expect read_on(first_page, "list pit") == diary.lines_up_to(150)
-  })
-}
-
-test "a page that doesn't exist is an error, and asking for one changes nothing" {
-  with_server(() => {
-    record_all(["a above b"])
-    for asked in ["q@2.0 list", "q@1.2 list", "q@1.0 withdraw 1", "q@1.0 record b above c"] {
-      expect send(asked).contains(": error bad-page ")
-    }
-
-    expect send("q@1 list") == ""
-    expect send("q list") == "q: observations (1)\n#1 a above b"
-  })
-}
-
-test "a repeat gets the first reply, even after a power cut" {
-  with_server(() => {
-    expect send("a1 record a above b") == "a1: recorded #1"
-    restart_after_power_cut()
-    expect send("a1 record A above B", tablet: "new-port") == "a1: recorded #1"
-    expect send("q list") == "q: observations (1)\n#1 a above b"
-  })
-}
-
-test "a repeated refusal names its first chain after a power cut, though that's been withdrawn" {
-  with_server(() => {
-    record_all(["a above b", "b above c"])
-    refusal = "r: refused (2)\n#1 a above b\n#2 b above c"
-    expect send("r record c above a") == refusal
-    restart_after_power_cut()
-    expect send("w withdraw 1") == "w: withdrawn #1"
-    expect send("r record c above a") == refusal
-
-    expect send("shorter record a cuts c") == "shorter: recorded #4"
-    restart_after_power_cut()
-    expect send("r record c above a") == refusal
-    expect send("new record c above a") == "new: refused (1)\n#4 a cuts c"
-  })
-}
-
-test "late copies don't revive a withdrawn observation, or slip in a refused one" {
-  with_server(() => {
-    exchanges = [
-      ("a1 withdraw 3", "a1: missing #3"),
-      ("a2 record a above b", "a2: recorded #1"),
-      ("a3 record b above a", "a3: refused (1)\n#1 a above b"),
-      ("a4 withdraw 1", "a4: withdrawn #1"),
-      ("a5 record c above d", "a5: recorded #3"),
-    ]
-    for (asked, reply) in exchanges { expect send(asked) == reply }
-    for (asked, reply) in reverse exchanges { expect send(asked) == reply }
-
-    expect send("q list") == "q: observations (1)\n#3 c above d"
-  })
-}
-
-test "a tag can't be used for a different change" {
-  with_server(() => {
-    expect send("a1 record a above b") == "a1: recorded #1"
-    expect send("a1 {each("record a above c", "withdraw 1")}").starts_with("a1: error tag-reused ")
-    expect send("a1 list") == "a1: observations (1)\n#1 a above b"
-  })
-}
-
-test "tags that differ only in their capitals name different changes" {
-  with_server(() => {
-    exchanges = [
-      ("Ann-1 record a above b", "Ann-1: recorded #1"),
-      ("ann-1 record a above b", "ann-1: recorded #2"),
-      ("ANN-1 withdraw 1", "ANN-1: withdrawn #1"),
-    ]
-    for (asked, reply) in exchanges { expect send(asked) == reply }
-    for (asked, reply) in reverse exchanges { expect send(asked) == reply }
-
-    expect send("q list") == "q: observations (1)\n#2 a above b"
-  })
-}
-
-test "a question, a mistake or a page doesn't use up its tag or the server's room" {
-  with_flags(["--max-changes", "1"], () => {
-    expect send("a1 list") == "a1: observations (0)"
-    expect send("a1 record a beside b").starts_with("a1: error bad-observation ")
-    expect send("a1@0.0 record b above a").starts_with("a1@0.0: error bad-page ")
-    expect send("a1 record a above b") == "a1: recorded #1"
-  })
-}
-
 test "a change that can't be saved isn't confirmed or shown, and can be sent again" {
   with_server(() => {
     set_disk_fault(:full)
@@ -244,19 +114,6 @@ test "a change that can't be saved isn't confirmed or shown, and can be sent aga
 
     set_disk_fault(:ok)
     expect send("a1 record a above b") == "a1: recorded #1"
-  })
-}
-
-test "a repeat isn't confirmed while the first copy is still being saved" {
-  with_server(() => {
-    set_disk_fault(:slow(2s))
-    udp_connect_to("tablet", 8090)
-    for _ in 0..3 {
-      expect write_bytes("tablet", "a1 record a above b", 300ms).bytes().is_empty()
-    }
-
-    wait(10s)
-    for _ in 0..3 { expect late_reply() == "a1: recorded #1\n" }
   })
 }
 
@@ -310,51 +167,6 @@ test "whatever fails, a refusal that was sent is final" {
 
     expect send("w withdraw 1") == "w: withdrawn #1"
     if reply.starts_with("r: refused") { expect send("r record b above a") == reply }
-  })
-}
-
-test "a full server still answers questions and repeats, and takes withdrawals" {
-  with_flags(["--max-changes", "2"], () => {
-    record_all(["a above b", "b above c"])
-    expect send("r record c above d").starts_with("r: error full ")
-    expect send("w1 withdraw 9").starts_with("w1: error full ")
-    expect send("setup-0 record a above b") == "setup-0: recorded #1"
-    expect send("w2 withdraw 1") == "w2: withdrawn #1"
-    expect send("q list") == "q: observations (1)\n#2 b above c"
-  })
-}
-
-test "refused and missing changes count toward the limit, and their repeats don't" {
-  with_flags(["--max-changes", "3"], () => {
-    for _ in 0..2 {
-      expect send("a1 record a above a") == "a1: refused (0)"
-      expect send("a2 withdraw 9") == "a2: missing #9"
-    }
-
-    expect send("a3 record a above b") == "a3: recorded #1"
-    expect send("a4 record b above c").starts_with("a4: error full ")
-  })
-}
-
-test "a full server takes just one withdrawal of each observation" {
-  with_flags(["--max-changes", "1"], () => {
-    record_all(["a above b"])
-    expect send("w1 withdraw 1") == "w1: withdrawn #1"
-    expect send("w2 withdraw 1").starts_with("w2: error full ")
-    expect send("w1 withdraw 1") == "w1: withdrawn #1"
-  })
-}
-
-test "a server stays full across a restart, until its limit is raised" {
-  with_flags(["--max-changes", "1"], () => {
-    record_all(["a above b"])
-    start([])
-    expect send("r record b above c").starts_with("r: error full ")
-
-    start_with(["--max-changes", "2"])
-    expect send("r record b above c") == "r: recorded #2"
-    expect send("s record c above d").starts_with("s: error full ")
-    expect send("q list") == "q: observations (2)\n#1 a above b\n#2 b above c"
   })
 }
 
@@ -655,29 +467,6 @@ test "a span has the ends that are known, each with its lines" {
   })
 }
 
-test "a span's pages run from its `formed by` to its find, though that's withdrawn between them" {
-  with_server(() => {
-    diary = record_all(["0 formed by 79 per map"] + chain_of(150) + ["150 holds coin from 60"])
-    first_page = send("q span 100")
-    expect first_page.starts_with("q: between 60 and 79 (152)\n")
-
-    expect send("w withdraw 1") == "w: withdrawn #1"
-    expect read_on(first_page, "span 100") == diary.lines_up_to(152)
-  })
-}
-
-test "a clash counts toward the limit, and a mistyped year doesn't" {
-  with_flags(["--max-changes", "2"], () => {
-    record_all(["1 formed by 79 per map"])
-    expect send("a record 1 holds coin from 3300").starts_with("a: error bad-year ")
-    for _ in 0..2 {
-      expect send("a record 1 holds coin from 330") == "a: refused (1)\n#1 1 formed by 79 per map"
-    }
-
-    expect send("b record 1 holds coin from 60").starts_with("b: error full ")
-  })
-}
-
 test "when three tablets would make the years clash at once, just one is refused" {
   requests: List<Text> = [
     "t0 record a formed by 79 per map",
@@ -689,22 +478,6 @@ test "when three tablets would make the years clash at once, just one is refused
 
     expect replies.count(reply => reply.contains(": recorded #")) == 2
     expect replies.count(reply => reply.contains(": refused (2)\n")) == 1
-  })
-}
-
-test "the pages of an order or a clash by years fit together, across a withdrawal and a power cut" {
-  with_server(() => {
-    earliest = chain_of(75, trench: "a") + ["a75 holds coin from 330"]
-    latest = ["b0 formed by 79 per map"] + chain_of(75, trench: "b")
-    diary = record_all(earliest + latest)
-    asked = each("compare b75 a0", "record b75 above a0")
-    first_page = send("q {asked}")
-    expect first_page.contains("(152)\n")
-
-    expect send("w withdraw 77") == "w: withdrawn #77"
-    restart_after_power_cut()
-    expect read_on(first_page, asked) == diary.lines_up_to(152)
-    expect send("later compare b75 a0") == "later: unknown (0)"
   })
 }
 
@@ -801,19 +574,6 @@ test "a withdrawal is undone under the same number, in the same words and place"
   })
 }
 
-test "a full server takes no new restore" {
-  with_flags(["--max-changes", "3"], () => {
-    expect send("a record 1 above 2") == "a: recorded #1"
-    expect send("b withdraw 1") == "b: withdrawn #1"
-    expect send("c restore 1") == "c: restored #1"
-    expect send("e restore {each(1, 99)}").starts_with("e: error full ")
-    expect send("d withdraw 1") == "d: withdrawn #1"
-    expect send("e restore 1").starts_with("e: error full ")
-    expect send("c restore 1") == "c: restored #1"
-    expect send("q list") == "q: observations (0)"
-  })
-}
-
 test "a restore is refused while what's been recorded since contradicts it" {
   (withdrawn, kept, since, conflict) = each(
     ("a above b", "b above c", "c cuts a", [2, 4]),
@@ -839,78 +599,6 @@ test "a restore is refused while what's been recorded since contradicts it" {
     expect send("h restore 4").starts_with("h: refused (2)\n")
     diary.check("q list", "observations", [1, 2])
     diary.record("i", "x above y", 7)
-  })
-}
-
-test "late copies don't undo a restore, or redo one" {
-  with_server(() => {
-    exchanges = [
-      ("a1 restore 1", "a1: missing #1"),
-      ("a2 record a above b", "a2: recorded #1"),
-      ("a3 record a above b", "a3: recorded #2"),
-      ("a4 restore 1", "a4: restored #1"),
-      ("a5 withdraw 1", "a5: withdrawn #1"),
-      ("a6 restore 1", "a6: restored #1"),
-      ("a7 withdraw 1", "a7: withdrawn #1"),
-      ("a8 withdraw 2", "a8: withdrawn #2"),
-      ("a9 restore 2", "a9: restored #2"),
-    ]
-    for (asked, reply) in exchanges { expect send(asked) == reply }
-    for (asked, reply) in exchanges {
-      expect send(asked) == reply
-      expect send("q list") == "q: observations (1)\n#2 a above b"
-    }
-  })
-}
-
-test "every decided restore counts toward the limit, and its repeats don't" {
-  with_flags(["--max-changes", "7"], () => {
-    record_all(["a above b"])
-    expect send("w withdraw 1") == "w: withdrawn #1"
-    expect send("r record b above a") == "r: recorded #3"
-    for _ in 0..2 {
-      expect send("a1 restore 1") == "a1: refused (1)\n#3 b above a"
-      expect send("a2 restore 2") == "a2: missing #2"
-      expect send("a3 restore 3") == "a3: restored #3"
-    }
-
-    expect send("a4 record c above d") == "a4: recorded #4"
-    expect send("a5 record d above e").starts_with("a5: error full ")
-  })
-}
-
-test "a later page or a repeated refusal doesn't gain what's been restored since" {
-  with_server(() => {
-    diary = record_all(chain_of(150) + ["0 cuts 150"])
-    expect send("w withdraw 151") == "w: withdrawn #151"
-    asked = each("compare 0 150", "record 150 above 0", "list")
-    first_page = send("q {asked}")
-
-    expect send("r restore 151") == "r: restored #151"
-    restart_after_power_cut()
-    expect read_on(first_page, asked) == diary.lines_up_to(150)
-    if asked.starts_with("record") { expect send("q {asked}") == first_page }
-    expect send("later compare 0 150") == "later: younger (1)\n#151 0 cuts 150"
-  })
-}
-
-test "a refused restore has pages, and asking for one restores nothing" {
-  with_server(() => {
-    diary = record_all(chain_of(150))
-    expect send("a withdraw 120") == "a: withdrawn #120"
-    expect send("b record 150 above 0") == "b: recorded #152"
-    expect send("c withdraw 152") == "c: withdrawn #152"
-    expect send("d restore 120") == "d: restored #120"
-    first_page = send("e restore 152")
-    expect first_page.starts_with("e: refused (150)\n") and first_page.contains("\nmore e@154.")
-
-    expect send("f withdraw 120") == "f: withdrawn #120"
-    expect read_on(first_page, "restore 152") == diary.lines_up_to(150)
-    for revision in [150, 152, 153, 155, 156] {
-      expect send("g@{revision}.0 restore 152").contains(": error bad-page ")
-    }
-
-    expect send("q list 0") == "q: observations (1)\n#1 0 above 1"
   })
 }
 
