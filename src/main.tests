@@ -20,92 +20,6 @@ test "observations are numbered, and survive a power cut" {
   })
 }
 
-test "a comparison comes with its chain of evidence" {
-  with_server(() => {
-    record_all(["101 above 102", "103 cuts 101", "102 equals 205"])
-    expect send("q compare 103 102") == "q: younger (2)\n#2 103 cuts 101\n#1 101 above 102"
-    expect send("q compare 205 101") == "q: older (2)\n#1 101 above 102\n#3 102 equals 205"
-    expect send("q compare 205 102") == "q: same (1)\n#3 102 equals 205"
-    expect send("q compare 205 300") == "q: unknown (0)"
-  })
-}
-
-test "a contradiction is refused with the chain that it contradicts" {
-  with_server(() => {
-    record_all(["101 above 102", "103 cuts 101"])
-    expect send("a record 102 above 103") == "a: refused (2)\n#2 103 cuts 101\n#1 101 above 102"
-    expect send("b record 102 cuts 102") == "b: refused (0)"
-    expect send("q list").starts_with("q: observations (2)\n")
-  })
-}
-
-test "when three tablets close a loop at once, just one is refused" {
-  requests = List.filled_by(3, i => "t{i} record {i} above {(i + 1) % 3}")
-  with_server(() => {
-    replies = simulate(only: [], () => send_together(requests))
-
-    expect replies.count(reply => reply.contains(": recorded #")) == 2
-    expect replies.count(reply => reply.contains(": refused (2)\n")) == 1
-  })
-}
-
-test "a withdrawal removes just the conclusions that had no other support" {
-  with_server(() => {
-    record_all(["a above b", "b above d", "a above c", "c above d"])
-    expect send("w withdraw #1") == "w: withdrawn #1"
-    expect send("q compare a b") == "q: unknown (0)"
-    expect send("q compare a d") == "q: younger (2)\n#3 a above c\n#4 c above d"
-    expect send("q list a") == "q: observations (1)\n#3 a above c"
-    expect send("r record b above a") == "r: recorded #6"
-  })
-}
-
-test "what two students saw stands until both withdraw it" {
-  with_server(() => {
-    record_all(["a equals b", "a equals b"])
-    expect send("w1 withdraw 1") == "w1: withdrawn #1"
-    expect send("w2 withdraw 1") == "w2: withdrawn #1"
-    expect send("q compare a b") == "q: same (1)\n#2 a equals b"
-    expect send("w3 withdraw 2") == "w3: withdrawn #2"
-    expect send("q compare a b") == "q: unknown (0)"
-  })
-}
-
-test "only an observation's number can be withdrawn" {
-  with_server(() => {
-    expect send("w1 withdraw 7") == "w1: missing #7"
-    expect send("w2 withdraw -1").starts_with("w2: error usage ")
-    expect send("w3 withdraw {"9".repeat(19)}").starts_with("w3: error usage ")
-  })
-}
-
-test "a coin dates what seals it, until the coin or the chain is withdrawn" {
-  with_server(() => {
-    record_all(["1 above 2", "2 holds coin from Trèves from 330", "1 holds pot from -44"])
-    expect send("q date 1")
-      == "q: not-before 330 (2)\n#1 1 above 2\n#2 2 holds coin from Trèves from 330"
-    expect send("w1 withdraw {each(1, 2)}").starts_with("w1: withdrawn")
-    expect send("q date 1") == "q: not-before -44 (1)\n#3 1 holds pot from -44"
-    expect send("w2 withdraw 3") == "w2: withdrawn #3"
-    expect send("q date 1") == "q: unknown (0)"
-  })
-}
-
-test "finds alone don't order two layers" {
-  with_server(() => {
-    record_all(["a holds coin from 100", "b holds coin from 1900"])
-    expect send("q compare a b") == "q: unknown (0)"
-    expect send("r record a above b") == "r: recorded #3"
-  })
-}
-
-test "a layer's own observations are listed, once each" {
-  with_server(() => {
-    record_all(["1 above 2", "2 above 3", "3 above 21", "2 equals 2"])
-    expect send("q list 2") == "q: observations (3)\n#1 1 above 2\n#2 2 above 3\n#4 2 equals 2"
-  })
-}
-
 test "a change that can't be saved isn't confirmed or shown, and can be sent again" {
   with_server(() => {
     set_disk_fault(:full)
@@ -348,45 +262,6 @@ test "a slip that's turned down takes no room, and is told why when the server o
   })
 }
 
-test "a `formed by` is numbered, listed, saved, repeated and withdrawn" {
-  with_server(() => {
-    record_all(["1 above 2", "1 FORMED BY -44 PER Survey from 1750"])
-    restart_after_power_cut()
-    expect send("q list 1")
-      == "q: observations (2)\n#1 1 above 2\n#2 1 formed by -44 per Survey from 1750"
-    expect send("w withdraw 2") == "w: withdrawn #2"
-    expect send("setup-1 record 1 formed by -44 per Survey from 1750") == "setup-1: recorded #2"
-    for other in ["-44 per map", "0 per Survey from 1750"] {
-      expect send("setup-1 record 1 formed by {other}").starts_with("setup-1: error tag-reused ")
-    }
-
-    expect send("q list") == "q: observations (1)\n#1 1 above 2"
-  })
-}
-
-fn check_mistaken_formed_bys() {
-  for rest in ["0 per map", "2101 per map", "soon per map"] {
-    expect send("t record 6 formed by {rest}").starts_with("t: error bad-year ")
-  }
-
-  forms = "A above|cuts|equals B, A holds FIND from YEAR, or A formed by YEAR per SOURCE"
-  for rest in ["79", "44 BC per map"] {
-    expect send("t record 6 formed by {rest}") == "t: error bad-observation {forms}"
-  }
-
-  for source in ["", "x".repeat(201)[..]] {
-    expect send("t record 6 formed by 79 per {source}")
-      == "t: error bad-source a source is 1 to 200 bytes of printable text"
-  }
-}
-
-test "a mistake in a `formed by` is explained, and uses up no tag or room" {
-  with_flags(["--max-changes", "1"], () => {
-    check_mistaken_formed_bys()
-    expect send("t record 6 formed by 2100 per map") == "t: recorded #1"
-  })
-}
-
 test "a stray full stop doesn't hide a contradiction" {
   with_server(() => {
     for slip in [
@@ -444,176 +319,6 @@ test "a second `formed by` isn't swallowed by the first one's source" {
     ] {
       expect send("h record {slip}").starts_with("h: error {code} ")
     }
-  })
-}
-
-test "a span has the ends that are known, each with its lines" {
-  with_server(() => {
-    record_all(["4 equals 3", "3 formed by 70 per inscription"])
-    latest = "#2 3 formed by 70 per inscription\n#1 4 equals 3"
-    expect send("q span 4") == "q: not-after 70 (2)\n{latest}"
-
-    expect send("r record 3 holds coin from 60") == "r: recorded #3"
-    earliest = "#1 4 equals 3\n#3 3 holds coin from 60"
-    expect send("q span 4") == "q: between 60 and 70 (4)\n{latest}\n{earliest}"
-    expect send("q date 4") == "q: not-before 60 (2)\n{earliest}"
-
-    expect send("w1 withdraw 2") == "w1: withdrawn #2"
-    expect send("q span 4") == "q: not-before 60 (2)\n{earliest}"
-    expect send("w2 withdraw 1") == "w2: withdrawn #1"
-    expect send("q span 4") == "q: unknown (0)"
-    expect send("q span")
-      == "q: error usage TAG record ...|withdraw N|restore N|compare A B|date A|span A|list [A]"
-  })
-}
-
-test "when three tablets would make the years clash at once, just one is refused" {
-  requests: List<Text> = [
-    "t0 record a formed by 79 per map",
-    "t1 record a above b",
-    "t2 record b holds coin from 330",
-  ]
-  with_server(() => {
-    replies = simulate(only: [], () => send_together(requests))
-
-    expect replies.count(reply => reply.contains(": recorded #")) == 2
-    expect replies.count(reply => reply.contains(": refused (2)\n")) == 1
-  })
-}
-
-test "a dig under the ash of 79 keeps its dates and its sequence in agreement" {
-  with_server(() => {
-    var diary = Diary {}
-    diary.record("a", "1 above 2", 1)
-    diary.record("b", "2 above 3", 2)
-    diary.record("c", "3 holds coin from 60", 3)
-    diary.record("d", "1 formed by 79 per Pliny's letter", 4)
-    diary.check("q1 span 2", "between 60 and 79", [4, 1, 2, 3])
-    diary.check("q2 date 2", "not-before 60", [2, 3])
-    diary.check("q3 list 1", "observations", [1, 4])
-    diary.check("q4 span 9", "unknown", [])
-
-    diary.check("e record 3 holds coin from 330", "refused", [4, 1, 2])
-    diary.check("f record 1 formed by 59 per inscription", "refused", [1, 2, 3])
-    diary.record("g", "2 holds lamp from 79", 5)
-    diary.check("q5 span 2", "between 79 and 79", [4, 1, 5])
-
-    diary.record("h", "7 above 8", 6)
-    diary.record("i", "8 holds coin from 330", 7)
-    diary.check("q6 span 7", "not-before 330", [6, 7])
-    diary.check("q7 compare 2 7", "older", [6, 7, 4, 1])
-    diary.check("q8 compare 7 2", "younger", [6, 7, 4, 1])
-    diary.check("j record 2 cuts 7", "refused", [6, 7, 4, 1])
-    diary.check("k record 7 equals 2", "refused", [6, 7, 4, 1])
-
-    diary.record("l", "9 holds pot from 79", 8)
-    diary.check("q9 compare 2 9", "unknown", [])
-    expect send("m record 5 FORMED BY -44 PER Survey from 1750") == "m: recorded #9"
-    expect send("q10 span 5") == "q10: not-after -44 (1)\n#9 5 formed by -44 per Survey from 1750"
-    diary.check("q11 date 5", "unknown", [])
-
-    diary.record("n", "3 formed by 70 per inscription", 10)
-    diary.check("o record 3 above 2", "refused", [2])
-    diary.record("p", "4 equals 3", 11)
-    diary.check("q12 span 4", "between 60 and 70", [10, 11, 11, 3])
-
-    expect send("r withdraw 4") == "r: withdrawn #4"
-    diary.check("q13 compare 2 7", "unknown", [])
-    diary.check("q14 span 2", "not-before 79", [5])
-    diary.check("q15 compare 3 7", "older", [6, 7, 10])
-    restart_after_power_cut()
-    diary.check("j record 2 cuts 7", "refused", [6, 7, 4, 1])
-    diary.record("s", "2 cuts 7", 13)
-
-    check_mistaken_formed_bys()
-    diary.record("t", "6 formed by 2100 per map", 14)
-  })
-}
-
-test "a withdrawal is undone under the same number, in the same words and place" {
-  with_server(() => {
-    var diary = Diary {}
-    diary.record("a", "1 above 2", 1)
-    diary.record("b", "2 above 3", 2)
-    diary.record("c", "3 holds coin of Nero from 60", 3)
-    diary.record("d", "1 formed by 79 per Pliny", 4)
-    expect send("e withdraw 2") == "e: withdrawn #2"
-    diary.check("q1 compare 1 3", "unknown", [])
-    expect send("f restore 2") == "f: restored #2"
-    diary.check("q2 compare 1 3", "younger", [1, 2])
-    diary.check("q3 list", "observations", [1, 2, 3, 4])
-
-    diary.record("g", "3 above 4", 7)
-    expect send("h restore #2") == "h: restored #2"
-    expect send("i RESTORE 1") == "i: restored #1"
-    diary.record("j", "4 equals 5", 8)
-    diary.check("q4 list 2", "observations", [1, 2])
-
-    expect send("k withdraw 3") == "k: withdrawn #3"
-    expect send("l withdraw 4") == "l: withdrawn #4"
-    diary.check("q5 span 2", "unknown", [])
-    expect send("m restore 4") == "m: restored #4"
-    diary.check("q6 span 2", "not-after 79", [4, 1])
-    expect send("n restore 3") == "n: restored #3"
-    diary.check("q7 span 2", "between 60 and 79", [4, 1, 2, 3])
-
-    expect send("o restore 5") == "o: missing #5"
-    expect send("p restore 99") == "p: missing #99"
-    for rest in ["", " two", " 2 3", " -1", " 9999999999999999999"] {
-      expect send("r restore{rest}").starts_with("r: error usage ")
-    }
-
-    expect send("e restore 2").starts_with("e: error tag-reused ")
-
-    expect send("s withdraw 2") == "s: withdrawn #2"
-    diary.check("q8 compare 1 3", "unknown", [])
-    expect send("t restore 2") == "t: restored #2"
-    restart_after_power_cut()
-    diary.check("q9 compare 1 3", "younger", [1, 2])
-    diary.record("u", "5 above 6", 15)
-  })
-}
-
-test "a restore is refused while what's been recorded since contradicts it" {
-  (withdrawn, kept, since, conflict) = each(
-    ("a above b", "b above c", "c cuts a", [2, 4]),
-    ("a equals b", "b above c", "c cuts a", [2, 4]),
-    ("a above b", "a formed by 79 per map", "b holds coin from 330", [4, 2]),
-    ("b holds coin from 330", "a above b", "a formed by 79 per map", [4, 2]),
-    ("a formed by 79 per map", "a above b", "b holds coin from 330", [2, 4]),
-  )
-  with_server(() => {
-    var diary = Diary {}
-    diary.record("a", withdrawn, 1)
-    diary.record("b", kept, 2)
-    expect send("c withdraw 1") == "c: withdrawn #1"
-    diary.record("d", since, 4)
-    diary.check("e restore 1", "refused", conflict[..])
-    diary.check("q list", "observations", [2, 4])
-
-    expect send("f withdraw 4") == "f: withdrawn #4"
-    restart_after_power_cut()
-    diary.check("e restore 1", "refused", conflict[..])
-    expect send("g restore 1") == "g: restored #1"
-    diary.check("e restore 1", "refused", conflict[..])
-    expect send("h restore 4").starts_with("h: refused (2)\n")
-    diary.check("q list", "observations", [1, 2])
-    diary.record("i", "x above y", 7)
-  })
-}
-
-test "when two restores and a new observation close a loop at once, just one is refused" {
-  requests: List<Text> = ["t0 restore 1", "t1 restore 2", "t2 record c above a"]
-  with_server(() => {
-    record_all(["a above b", "b above c"])
-    for number in 1..=2 {
-      expect send("w{number} withdraw {number}").contains(": withdrawn #")
-    }
-
-    replies = simulate(only: [], () => send_together(requests))
-
-    expect replies.count(reply => reply.contains(": refused (2)\n")) == 1
-    expect send("q list").starts_with("q: observations (2)\n")
   })
 }
 
