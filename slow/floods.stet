@@ -1,7 +1,7 @@
 // Tries two to four floods, each kind of flood against each kind of request, and one flood on the
 // largest site. README.md says how to run it.
-import settings
-import /test/flooding { dig_dated_site, slow_requests, Trial }
+import /test/flooding { slow_requests, Trial }
+import /test/rig { save_dated_site }
 
 const exchanges: List<(Text, Text)> = [
   ("compare x y", "unknown (0)\n"),
@@ -11,10 +11,9 @@ const exchanges: List<(Text, Text)> = [
 ]
 
 fn main() {
-  port = settings.port("PORT") else panic("PORT isn't set")
-  site = dig_dated_site(port, 20_000)
+  site = save_dated_site(20_000)
   for count in 2..=4 {
-    Trial { floods: List.filled(count, "q span 10000") }.check(port, site)
+    Trial { floods: List.filled(count, "q span 10000") }.check(site)
   }
 
   for flood in slow_requests {
@@ -25,9 +24,9 @@ fn main() {
         request,
         answer,
         tablet_seconds: 13,
-      }.check(port, site)
+      }.check(site)
     }
   }
 
-  Trial { floods: ["q span 49500"], sends_again: false }.check(port, dig_dated_site(port, 99_000))
+  Trial { floods: ["q span 49500"], sends_again: false }.check(save_dated_site(99_000))
 }

@@ -1,22 +1,15 @@
-// Checks that the searches which once kept the server from its socket add nothing to a later
-// burst's allowance. This needs the real build, since a search takes no time in a simulation.
-import exec
-import net
-import settings
+// Checks that the searches which once kept the server from its socket add nothing to what a later
+// burst may send.
 import tasks
-import ./rig { dig, no_limits, receive, send, start_server }
+import ./rig { save_site, Tablet, with_server }
 
-fn check_burst(port: net.Port) {
-  socket = net.listen_udp("127.0.0.2", 0)
+fn check_burst() {
+  hasty = Tablet.at("127.0.0.2")
   began = Clock.monotonic()
-  for _ in 0..50 {
-    if Udp.send(socket, "127.0.0.1", port, "q compare x y") is not :sent {
-      panic("a question wasn't sent")
-    }
-  }
+  for _ in 0..50 { hasty.send("q compare x y") }
 
-  var answered = 0, took = 0s, bytes = List<u8>()
-  while tasks.limit_waits(5s, () => Udp.receive(socket, edit bytes, 1200)) is :ok(_, _) {
+  var answered = 0, took = 0s
+  while hasty.reply_within(5s) is not none {
     answered += 1
     took = Clock.monotonic() - began
   }
@@ -26,19 +19,14 @@ fn check_burst(port: net.Port) {
 }
 
 fn main() {
-  port = settings.port("PORT") else panic("PORT isn't set")
-  :ok(socket) = Udp.connect("127.0.0.1", port) else panic("there's no socket")
-  digging = start_server(port, no_limits)
-  dig(socket, 20_000)
-  if exec.stop(digging, :term, 30s) is not :exited(0) { panic("the server didn't stop cleanly") }
+  with_server(save_site(20_000) + ["--rate", "10", "--share", "100"], () => {
+    searcher = Tablet()
+    for _ in 0..100 {
+      searcher.ask("q date 0", "q: unknown (0)\n")
+      _ = tasks.sleep(100ms)
+    }
 
-  _server = start_server(port, ["--rate", "10", "--share", "100"])
-  for _ in 0..100 {
-    send(socket, "q date 0")
-    if receive(socket) != "q: unknown (0)\n" { panic("the reply was wrong") }
-    _ = tasks.sleep(100ms)
-  }
-
-  _ = tasks.sleep(2s)
-  check_burst(port)
+    _ = tasks.sleep(2s)
+    check_burst()
+  })
 }

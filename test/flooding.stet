@@ -1,23 +1,7 @@
 // Floods the built server from several addresses, and times a tablet at another.
-import exec
 import net
 import tasks
-import ./rig { dig, no_limits, receive, send, start_server }
-
-// Saves a sequence of layers with a year at each end, and returns the flag that names its folder.
-pub fn dig_dated_site(port: net.Port, depth: Size) -> List<Text> {
-  folder: List<Text> = ["--data", "dated-{depth}"]
-  server = start_server(port, folder + no_limits)
-  :ok(socket) = Udp.connect("127.0.0.1", port) else panic("there's no socket")
-  dig(socket, depth)
-  for request in ["map record 0 formed by 1900 per map", "coin record {depth} holds coin from 60"] {
-    send(socket, request)
-    if not receive(socket).contains(": recorded #") { panic("a year wasn't recorded") }
-  }
-
-  if exec.stop(server, :term, 30s) is not :exited(0) { panic("the server didn't stop cleanly") }
-  folder
-}
+import ./rig { Tablet, with_server }
 
 // One for each place where the server searches a site of 20,000 layers: for a question, for a later
 // page, while it decides a change, and to word a refusal, whether that's new or repeated.
@@ -40,26 +24,19 @@ pub data Trial {
   sends_again: Bool = true,
 }
 
-pub fn Trial.check(self, port: net.Port, flags: List<Text>) {
-  server = start_server(port, flags)
-  _ = tasks.all(
-    () => @ask_once_a_second(port),
-    () => tasks.each_index(@floods.size, i => @flood(port, i)),
-  )
-  if exec.stop(server, :term, 30s) is not :exited(0) { panic("the server didn't stop cleanly") }
-}
-
-fn send_to(socket: net.Socket, port: net.Port, request: Str) {
-  if Udp.send(socket, "127.0.0.1", port, request) is not :sent { panic("a request wasn't sent") }
+pub fn Trial.check(self, flags: List<Text>) {
+  with_server(flags, () => {
+    _ = tasks.all(() => @ask_once_a_second(), () => tasks.each_index(@floods.size, i => @flood(i)))
+  })
 }
 
 const flooding_hosts: List<net.Host> = ["127.0.0.3", "127.0.0.4", "127.0.0.5", "127.0.0.6"]
 
-fn Trial.flood(self, port: net.Port, index: Int) {
-  socket = net.listen_udp(flooding_hosts[index], 0)
+fn Trial.flood(self, index: Int) {
+  tablet = Tablet.at(flooding_hosts[index])
   began = Clock.monotonic()
   for sent in 1..=@flood_seconds * 100 {
-    send_to(socket, port, @floods[index].replace("#", "{Random.below(1 << 60)}"))
+    tablet.send(@floods[index].replace("#", "{Random.below(1 << 60)}"))
     _ = tasks.sleep(began + sent * 10ms - Clock.monotonic())
   }
 }
@@ -67,8 +44,8 @@ fn Trial.flood(self, port: net.Port, index: Int) {
 data Unanswered { sent_at: MonotonicTime, again_at: MonotonicTime, limit: Duration }
 
 // Each reply has to come within 5 s, and within 1 s from 5 s after the floods have stopped.
-fn Trial.ask_once_a_second(self, port: net.Port) {
-  socket = net.listen_udp("127.0.0.2", 0)
+fn Trial.ask_once_a_second(self) {
+  tablet = Tablet.at("127.0.0.2")
   began = Clock.monotonic()
   var asked = 0, unanswered = Map<Text, Unanswered>(), slowest = 0s
   while asked < @tablet_seconds or not unanswered.is_empty() {
@@ -87,14 +64,12 @@ fn Trial.ask_once_a_second(self, port: net.Port) {
       }
 
       if now >= waiting.again_at {
-        send_to(socket, port, "{tag} {@request}")
+        tablet.send("{tag} {@request}")
         waiting.again_at = if @sends_again { now + 2s } else { MonotonicTime.distant_future() }
       }
     }
 
-    var bytes = List<u8>()
-    if tasks.limit_waits(10ms, () => Udp.receive(socket, edit bytes, 1200)) is :ok(_, _) {
-      reply = bytes.utf8_lossy()
+    if tablet.reply_within(10ms) is some(reply) {
       (tag, _) = reply.cut(':')
       if not reply.starts_with("{tag}: {@answer}") { panic("the tablet got a wrong answer") }
       waiting = unanswered.swap_remove(tag) else continue
