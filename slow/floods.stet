@@ -1,6 +1,6 @@
 // Tries two to four floods, each kind of flood against each kind of request, and one flood on the
 // largest site. README.md says how to run it.
-import /test/flooding { slow_requests, Trial }
+import /test/flood_rig { Trial, trial_searches }
 import /test/rig { save_dated_site }
 
 const exchanges: List<(Text, Text)> = [
@@ -16,7 +16,7 @@ fn main() {
     Trial { floods: List.filled(count, "q span 10000") }.check(site)
   }
 
-  for flood in slow_requests {
+  for flood in trial_searches.requests() {
     for (request, answer) in exchanges {
       Trial {
         floods: List.filled(4, flood),

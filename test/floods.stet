@@ -1,5 +1,5 @@
 // Checks that four floods at once don't hold up another tablet, then or afterward.
-import ./flooding { slow_requests, Trial }
+import ./flood_rig { Trial, trial_searches }
 import ./rig { save_dated_site }
 
 fn main() {
@@ -7,7 +7,8 @@ fn main() {
   Trial { floods: List.filled(4, "q span 10000") }.check(site)
 
   // A change has to get through the store's queue too, and is decided between others' searches.
-  for floods in [slow_requests.first_items(4), slow_requests.last_items(4)] {
+  requests = trial_searches.requests()
+  for floods in [requests.first_items(4), requests.last_items(4)] {
     Trial {
       floods,
       flood_seconds: 4,

@@ -1,15 +1,7 @@
 // Floods the built server from one address, while another asks a few questions.
 import tasks
+import ./flood_rig { flood }
 import ./rig { busy_percent_during, save_site, Tablet }
-
-fn flood() {
-  tablet = Tablet()
-  began = Clock.monotonic()
-  while Clock.monotonic() - began < 12s {
-    tablet.send("q date 0")
-    _ = tasks.sleep(1ms)
-  }
-}
 
 // It begins once the flood has used up its share, and has to get an answer to every question.
 fn ask_from_another_address() {
@@ -29,7 +21,10 @@ fn ask_from_another_address() {
 
 fn check_share(flags: List<Text>, percent: Int) {
   busy_percent = busy_percent_during(flags + ["--rate", "1000000000"], () => {
-    _ = tasks.all(() => flood(), () => ask_from_another_address())
+    _ = tasks.all(
+      () => flood(Tablet(), "q date 0", :bursts_of(1), 12s),
+      () => ask_from_another_address(),
+    )
   })
 
   Log.line("a share of {percent}% kept the server {busy_percent}% busy")
