@@ -172,7 +172,7 @@ The proofs begin once a request's words have been read, and go on to the bytes t
 - That confirmed changes and refusals survive crashes, power cuts and a failing disk, and that tablets can send at the same time.
 - The flags and their defaults, and raising `--max-changes` at a restart.
 - That each address has its own rate, and that one which keeps within that and its share is always answered, even after a runaway tablet or beside another's slow search.
-- That floods don't shut out another address, and the times that are given for that above. slow/floods.stet tries each kind of flood, which takes six minutes, so the gate leaves it out. Build it with `stet build slow/floods.stet --dev -o tmp/floods`, and run that in an empty folder, with the server's path in `PROGRAM` and a free port in `PORT`.
+- That floods don't shut out another address, and the times that are given for that above. slow/every_kind_of_flood.stet tries each kind of flood, which takes six minutes, so the gate leaves it out. Build it with `stet build slow/every_kind_of_flood.stet --dev -o tmp/floods`, and run that in an empty folder, with the server's path in `PROGRAM` and a free port in `PORT`.
 - That an address which floods the server gets about its share of the time, while another's questions are all answered, and that nobody is charged for a slow disk or for another's search. The search for a change that couldn't be saved isn't charged.
 - The built server on one sequence of nearly 100,000 layers, with and without a `formed by`. A request takes time in proportion to what lies beneath its layers, which on such a site is up to about 0.6 s. Once a `formed by` stands, what lies above them counts too, even for a find, and the slowest request that was tried by hand took 1.7 s. A restore makes the same searches as a `record`. Other requests may wait meanwhile.
 

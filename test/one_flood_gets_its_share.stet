@@ -1,4 +1,5 @@
-// Floods the built server from one address, while another asks a few questions.
+// Checks that one address's flood gets about what --share says, and no more, while every question
+// from another address is answered.
 import tasks
 import ./flood_rig { flood }
 import ./rig { busy_percent_during, save_site, Tablet }

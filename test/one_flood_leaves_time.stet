@@ -1,4 +1,4 @@
-// Floods the built server from one address, and checks that it leaves time for the others.
+// Checks that one address's flood leaves the server time to spare, whichever search it asks for.
 import ./flood_rig { flood, Searches }
 import ./rig { busy_percent_during, save_site, Tablet }
 

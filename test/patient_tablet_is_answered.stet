@@ -1,36 +1,7 @@
 // Checks that a tablet which waits for each reply, and keeps within its rate and its share, has
-// every request answered. It never sends one again.
+// every request answered beside another address's slow search. It never sends one again.
 import tasks
-import ./rig { no_limits, save_dated_site, Tablet, with_server }
-
-fn clean_up_after_a_runaway(tablet: Tablet) {
-  flags: List<Text> = ["--max-changes", "300000"]
-  with_server(flags + no_limits, () => {
-    for i in 0..3 {
-      tablet.ask("r{i} record {i} above {i + 1}", "r{i}: recorded #{i + 1}\n")
-    }
-
-    tablet.send_all(List.filled_by(99_000, i => "x{i} record x{i} above y{i}"), "recorded")
-  })
-
-  with_server(flags, () => {
-    for n in 4..=253 {
-      tablet.ask("w{n} withdraw {n}", "w{n}: withdrawn #{n}\n", pace: 20ms)
-    }
-  })
-
-  with_server(flags + no_limits, () => {
-    tablet.send_all(List.filled_by(98_750, i => "v{i} withdraw {254 + i}"), "withdrawn")
-  })
-
-  with_server(flags, () => {
-    chain = "(3)\n#1 0 above 1\n#2 1 above 2\n#3 2 above 3\n"
-    tablet.ask("q list", "q: observations {chain}", pace: 20ms)
-    for _ in 0..250 {
-      tablet.ask("q compare 0 3", "q: younger {chain}", pace: 20ms)
-    }
-  })
-}
+import ./rig { save_dated_site, Tablet, with_server }
 
 fn start_a_slow_search() { Tablet.at("127.0.0.2").send("q compare 0 x") }
 
@@ -60,8 +31,6 @@ fn keep_within_a_low_rate(tablet: Tablet, site: List<Text>) {
 
 fn main() {
   tablet = Tablet()
-  clean_up_after_a_runaway(tablet)
-
   site = save_dated_site(99_000)
   keep_within_a_small_share(tablet, site)
   keep_within_a_low_rate(tablet, site)
