@@ -3,6 +3,7 @@ part proofs/meaning
 
 import ./notebook { Site }
 import ./observation { Direction, Evidence, Layer, Observation }
+import ./slip { has_number_after_formed_by, has_number_after_from }
 
 pub spec fn steps_down(seen: Observation, upper: Layer, lower: Layer) -> Bool {
   :relation(first, relation, second) = seen else return false
@@ -97,6 +98,32 @@ pub spec fn is_consistent(site: Site) -> Bool {
   every layer: Layer {
     not is_younger(site, layer, layer) and not is_dated_before(site, layer, layer)
   }
+}
+
+// These check `slip.first_in`, and share nothing with it but the two searches of an observation's
+// words, which are only tested.
+pub spec fn has_slip(seen: Observation) -> Bool {
+  has_second_from(seen)
+    or has_second_formed_by(seen)
+    or has_impossible_year(seen)
+    or has_stray_full_stop(seen)
+}
+
+pub spec fn has_second_from(seen: Observation) -> Bool {
+  seen is :find(_, description, _) and has_number_after_from(description)
+}
+
+pub spec fn has_second_formed_by(seen: Observation) -> Bool {
+  seen is :formed_by(_, _, source) and has_number_after_formed_by(source)
+}
+
+pub spec fn has_impossible_year(seen: Observation) -> Bool {
+  seen is :find(_, _, year) | :formed_by(_, year, _)
+    and (year < -9_999_999 or year == 0 or year > 2100)
+}
+
+pub spec fn has_stray_full_stop(seen: Observation) -> Bool {
+  any layer: Layer { seen.mentions(layer) and layer.ends_with(".") }
 }
 
 // What may really have happened: a year in which each layer formed, and its turn within that year.

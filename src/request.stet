@@ -1,5 +1,6 @@
 // Reads a tablet's datagram. README.md describes the protocol.
 import ./observation { Description, Layer, Observation, Relation }
+import ./slip { has_number_after_from }
 
 // The name that a tablet gives a request, and that the reply repeats.
 pub type Tag = Text where is_tag(it)
@@ -119,7 +120,8 @@ fn parse_find(layer: Layer, words: [Str]) -> Observation fails Mistake {
   [keyword, year] = words.last_items(2) else fail :observation
   if not keyword.equals_no_case_ascii("from") { fail :observation }
   description = Description.of(words[..words.size - 2].join(" ")) else fail :find
-  number = year.to_int() else fail if mentions_year(description) { :several_years } else { :year }
+  number = year.to_int()
+    else fail if has_number_after_from(description) { :several_years } else { :year }
   :find(layer, description, number)
 }
 
@@ -136,40 +138,3 @@ fn parse_formed_by(words: [Str]) -> Observation fails Mistake {
 }
 
 fn parse_layer(word: Str) -> Layer fails Mistake { Layer.of(word.lower_ascii()) else fail :layer }
-
-// Returns what's wrong with an observation that would give a false date, or hide evidence. This is
-// only asked of a new change. Older data may hold such observations, so the saved types and `parse`
-// have to take them, or the data wouldn't open and a late copy wouldn't get its first reply.
-pub fn Change.slip(self) -> Mistake? {
-  match self {
-    :record(:find(_, description, _)) if mentions_year(description) => :several_years
-    :record(:find(_, _, year) | :formed_by(_, year, _)) if not is_possible(year) => :year
-    :record(observation) if observation.layers().any(layer => layer.ends_with(".")) => :layer
-    :record(:formed_by(_, _, source)) if mentions_formed_by(source) => :several_years
-    else => none
-  }
-}
-
-fn is_possible(year: Int) -> Bool { year is -9_999_999..=-1 | 1..=2100 }
-
-// Returns true if the word `from` is followed by one that begins with a number.
-pub fn mentions_year(description: Description) -> Bool {
-  words = description.words().list()
-  any i in 1..words.size {
-    words[i - 1].equals_no_case_ascii("from") and begins_with_number(words[i])
-  }
-}
-
-// Returns true if the words `formed by` are followed by one that begins with a number.
-pub fn mentions_formed_by(source: Description) -> Bool {
-  words = source.words().list()
-  any i in 2..words.size {
-    words[i - 2].equals_no_case_ascii("formed")
-      and words[i - 1].equals_no_case_ascii("by")
-      and begins_with_number(words[i])
-  }
-}
-
-fn begins_with_number(word: Str) -> Bool {
-  word.bytes is ['0'..='9', ..] | ['-' | '+', '0'..='9', ..]
-}

@@ -7,7 +7,8 @@ import ./meaning
 import ./notebook { Notebook, Site }
 import ./observation { Evidence, Layer, Observation }
 import ./order
-import ./request { Change, mentions_formed_by, mentions_year, Mistake, Tag }
+import ./request { Change, Mistake, Tag }
+import ./slip
 
 // A refusal's chain may be long, so it's worked out again from its revision and not saved.
 pub type Outcome =
@@ -85,44 +86,24 @@ pub State is saved_state.Stored {
       if before.receipts.row(tag) is some(receipt) { after.receipts.row(tag) == receipt }
     }
 
-    // Nor can it add a new observation that would give a false date, or that has a full stop after
-    // a layer's name. Older data may hold such a one, and that can be restored like any other.
+    // Nor can it add a new observation that has a slip. Older data may hold such a one, and that
+    // can be restored like any other.
     proved require if before.is_valid() {
-      adds_only_credible(before.notebook.site(), after.notebook.site())
+      adds_no_slip(before.notebook.site(), after.notebook.site())
     }
   }
 }
 
-spec fn adds_only_credible(before: Site, after: Site) -> Bool {
+spec fn adds_no_slip(before: Site, after: Site) -> Bool {
   every evidence: Evidence {
     if after.stands(evidence) and not before.has_recorded(evidence) {
-      is_credible(evidence.observation)
+      not meaning.has_slip(evidence.observation)
     }
   }
 }
 
-spec fn is_credible(observation: Observation) -> Bool {
-  is_credibly_dated(observation)
-    and not has_stray_full_stop(observation)
-    and if observation is :formed_by(_, _, source) { not mentions_formed_by(source) }
-}
-
-spec fn has_stray_full_stop(observation: Observation) -> Bool {
-  any layer: Layer { observation.mentions(layer) and layer.ends_with(".") }
-}
-
-spec fn is_credibly_dated(observation: Observation) -> Bool {
-  match observation {
-    :relation(_, _, _) => true
-    :find(_, description, year) => not mentions_year(description) and is_credible_year(year)
-    :formed_by(_, year, _) => is_credible_year(year)
-  }
-}
-
-spec fn is_credible_year(year: Int) -> Bool { -9_999_999 <= year <= 2100 and year != 0 }
-
-spec fn is_doubtful(change: Change) -> Bool {
-  change is :record(proposed) and not is_credible(proposed)
+spec fn records_a_slip(change: Change) -> Bool {
+  change is :record(proposed) and meaning.has_slip(proposed)
 }
 
 spec fn is_carried_out(change: Change, outcome: Outcome, before: Site, after: Site) -> Bool {
@@ -165,34 +146,34 @@ pub data Full {}
 // Carries out a change the first time that its tag is seen. A repeat only gets the first outcome.
 pub fn State.submit(edit self, tag: Tag, change: Change, max_changes: Size) -> Outcome
     fails Mistake | Full {
+  spec is_new_tag = (old @receipts).row(tag) is none
+
   claim if (old self).is_valid() { @is_valid() and @notebook.keeps_history_of(old @notebook) }
 
-  // A new observation that isn't credible is a mistake, whether or not there's room.
-  claim if (old @receipts).row(tag) is none and is_doubtful(change) {
-    if change is :record(:find(_, description, _)) and mentions_year(description) {
+  // A new observation gets the error for its first slip, whether or not there's room.
+  claim if is_new_tag and change is :record(proposed) {
+    if meaning.has_second_from(proposed) {
       fails Mistake.several_years
-    } else if change is :record(proposed) and not is_credibly_dated(proposed) {
+    } else if meaning.has_impossible_year(proposed) {
       fails Mistake.year
-    } else if change is :record(proposed) and has_stray_full_stop(proposed) {
+    } else if meaning.has_stray_full_stop(proposed) {
       fails Mistake.layer
-    } else {
+    } else if meaning.has_second_formed_by(proposed) {
       fails Mistake.several_years
     }
   }
 
   // Any other new change is decided if there's room, and does just what its outcome says.
-  claim if (old @receipts).row(tag) is none
-      and not is_doubtful(change)
-      and (old @receipts).size() < max_changes {
+  claim if is_new_tag and not records_a_slip(change) and (old @receipts).size() < max_changes {
     succeeds
   }
 
-  claim if (old self).is_valid() and (old @receipts).row(tag) is none and succeeds {
+  claim if (old self).is_valid() and is_new_tag and succeeds {
     is_carried_out(change, result, (old @notebook).site(), @notebook.site())
   }
 
   // A restore brings back the very words that stood under that number, however long ago.
-  claim if (old self).is_valid() and (old @receipts).row(tag) is none and succeeds {
+  claim if (old self).is_valid() and is_new_tag and succeeds {
     every revision: Int, evidence: Evidence {
       if result == :restored(evidence.number)
           and (old @notebook).site_at(revision).stands(evidence) {
@@ -202,7 +183,7 @@ pub fn State.submit(edit self, tag: Tag, change: Change, max_changes: Size) -> O
   }
 
   // Restoring what already stands is never refused, and doesn't even use up a number.
-  claim if (old self).is_valid() and (old @receipts).row(tag) is none and succeeds {
+  claim if (old self).is_valid() and is_new_tag and succeeds {
     every evidence: Evidence {
       if change == :restore(evidence.number) and (old @notebook).site().stands(evidence) {
         result == :restored(evidence.number) and identical(@notebook, old @notebook)
@@ -212,14 +193,14 @@ pub fn State.submit(edit self, tag: Tag, change: Change, max_changes: Size) -> O
 
   // With no room, only the withdrawal of an observation that stands is decided.
   claim if (old self).is_valid()
-      and (old @receipts).row(tag) is none
-      and not is_doubtful(change)
+      and is_new_tag
+      and not records_a_slip(change)
       and (old @receipts).size() >= max_changes {
     if withdraws_what_stands(change, (old @notebook).site()) { succeeds } else { fails Full }
   }
 
   // A repeat changes nothing and gets the first outcome, whose receipt is never lost.
-  claim if fails or (old @receipts).row(tag) is not none { identical(self, old self) }
+  claim if fails or not is_new_tag { identical(self, old self) }
   claim if succeeds { @has_receipt(tag, change, result) }
   claim if (old @receipts).row(tag) is some(first) {
     if first.change == change {
@@ -236,7 +217,7 @@ pub fn State.submit(edit self, tag: Tag, change: Change, max_changes: Size) -> O
     return receipt.outcome
   }
 
-  if change.slip() is some(mistake) { fail mistake }
+  if change is :record(proposed) and slip.first_in(proposed) is some(mistake) { fail mistake }
 
   // A wrong observation can always be withdrawn, which at most doubles the receipts.
   is_correction = change is :withdraw(number) and @notebook.can_withdraw(number)
