@@ -1,4 +1,4 @@
-// Holds each address's requests in a line of its own, and decides whose turn is next. The shares
+// Holds each address's requests in a queue of its own, and decides whose turn is next. The shares
 // can't do that alone, since a few addresses that keep within theirs can take all of the time.
 //
 // A panic in a method that edits the lobby would end the server.
@@ -6,12 +6,12 @@ must only panic explicitly
 
 import ./pace { PerSecond }
 
-// Further changes wait here for the disk, while questions go on.
+// Further changes wait here for the disk, while read-only requests go on.
 pub const max_open_changes = 64
 
-// Once half of this room is taken, the rest is kept for addresses whose lines are short.
+// Once half of this room is taken, the rest is kept for addresses whose queues are short.
 pub const max_waiting = 8_192
-const short_line = 64
+const short_queue = 64
 
 // While other addresses want the server too, a request is dropped once it has waited behind this
 // much of its own address's work. So a flood leaves no more than that to do when it stops.
@@ -31,18 +31,19 @@ pub fn changes_at_once(revision: Size, rate: PerSecond) -> Int {
   max(rate / (1 + revision / searchable_per_rate), 1)
 }
 
-// A question is answered at one stretch. A change stays open until the store has decided and saved
-// it, and other requests have their turns meanwhile.
-pub type Kind = question | change
+// A change stays open until the store has decided and saved it, and other requests have their turns
+// meanwhile. Any other datagram is read-only, and is dealt with at one stretch. That may be a
+// question, a later page of any reply, a request that can't be read, or noise.
+pub type Kind = read_only | change
 
 pub data Turn<T> { address: Text, kind: Kind, request: T }
 
-// `joined_at` is what its line's `worked` was then.
+// `joined_at` is what its queue's `worked` was then.
 data Waiting<T> { request: T, joined_at: Duration }
 
 // `lead` is how much more work this address has had than the one whose turn came last.
-type Line<T> {
-  questions: Deque<Waiting<T>> = Deque(),
+type Queue<T> {
+  read_only: Deque<Waiting<T>> = Deque(),
   changes: Deque<Waiting<T>> = Deque(),
   open_changes: Int = 0,
   worked: Duration = 0s,
@@ -50,17 +51,17 @@ type Line<T> {
   was_last_change_slow: Bool = false,
 }
 
-fn Line.waiting(self) -> Int { @questions.size + @changes.size }
+fn Queue.waiting(self) -> Int { @read_only.size + @changes.size }
 
-fn Line.is_idle(self) -> Bool { @waiting() == 0 and @open_changes <= 0 }
+fn Queue.is_idle(self) -> Bool { @waiting() == 0 and @open_changes <= 0 }
 
-fn Line.next_kind(self, takes_questions: Bool, takes_changes: Bool) -> Kind? {
+fn Queue.next_kind(self, takes_read_only: Bool, takes_changes: Bool) -> Kind? {
   if takes_changes and not @changes.is_empty() { return :change }
-  if takes_questions and not @questions.is_empty() { :question } else { none }
+  if takes_read_only and not @read_only.is_empty() { :read_only } else { none }
 }
 
 pub type Lobby<T> {
-  lines: Map<Text, Line<T>> = Map(),
+  queues: Map<Text, Queue<T>> = Map(),
   waiting: Int = 0,
   open_changes: Int = 0,
   pause_ends_at: MonotonicTime = MonotonicTime.distant_past(),
@@ -70,23 +71,23 @@ pub fn Lobby.new() -> Lobby<T> { Lobby {} }
 
 // The request is dropped if there's no room.
 pub fn Lobby.join(edit self, address: Str, kind: Kind, take request: T) {
-  is_short = (@lines.get(address)?.waiting() else 0) < short_line
+  is_short = (@queues.get(address)?.waiting() else 0) < short_queue
   room = if is_short { max_waiting } else { max_waiting / 2 }
   if @waiting >= room { return }
 
   @waiting += 1
-  edit line = @lines.get_or_insert(address, Line {})
-  entry = Waiting { request, joined_at: line.worked }
+  edit queue = @queues.get_or_insert(address, Queue {})
+  entry = Waiting { request, joined_at: queue.worked }
   match kind {
-    :question => line.questions.push_back(entry)
-    :change => line.changes.push_back(entry)
+    :read_only => queue.read_only.push_back(entry)
+    :change => queue.changes.push_back(entry)
   }
 }
 
 // Begins the next turn, if any address can use one. Each may have `changes_each` changes open.
 pub fn Lobby.next_turn(edit self, now: MonotonicTime, changes_each: Int) -> Turn<T>? {
   choice = @choose(now, changes_each)
-  @forget_idle_lines(is_turn_given: choice is not none)
+  @forget_idle_queues(is_turn_given: choice is not none)
   Choice { address, kind, lead } = try choice
   @lower_leads(lead)
   request = @take_request(address, kind)
@@ -96,16 +97,16 @@ pub fn Lobby.next_turn(edit self, now: MonotonicTime, changes_each: Int) -> Turn
 data Choice { address: Text, kind: Kind, lead: Duration }
 
 // Chooses the address that has had the least work, of those that can use a turn. The store decides
-// changes in the order that it gets them, so its queue has to be kept short. That's why addresses
+// changes in the order that it gets them, so not many should wait there. That's why addresses
 // whose changes are slow go to it one at a time.
 fn Lobby.choose(self, now: MonotonicTime, changes_each: Int) -> Choice? {
-  takes_questions = @pause_left(now) is none
-  is_store_busy = @lines.any((_, line) => line.was_last_change_slow and line.open_changes > 0)
-  ready = @lines.filter_map((address, line) => {
+  takes_read_only = @pause_left(now) is none
+  is_store_busy = @queues.any((_, queue) => queue.was_last_change_slow and queue.open_changes > 0)
+  ready = @queues.filter_map((address, queue) => {
     takes_changes = @open_changes < max_open_changes
-      and line.open_changes < changes_each
-      and not (line.was_last_change_slow and is_store_busy)
-    some((line.lead, address[..], try line.next_kind(takes_questions, takes_changes)))
+      and queue.open_changes < changes_each
+      and not (queue.was_last_change_slow and is_store_busy)
+    some((queue.lead, address[..], try queue.next_kind(takes_read_only, takes_changes)))
   })
 
   (lead, address, kind) = try ready.min_by(candidate => candidate.0)
@@ -114,52 +115,52 @@ fn Lobby.choose(self, now: MonotonicTime, changes_each: Int) -> Choice? {
 
 // While others wait, an idle address keeps its lead. Otherwise one that asked slow questions one at
 // a time would always be first. But a new address's turn lowers no lead, so a stream of forged ones
-// would fill the memory. So a turn that finds too many lines forgets all of the idle ones.
-fn Lobby.forget_idle_lines(edit self, is_turn_given: Bool) {
-  has_too_many = is_turn_given and @lines.size > max_waiting
+// would fill the memory. So a turn that finds too many queues forgets all of the idle ones.
+fn Lobby.forget_idle_queues(edit self, is_turn_given: Bool) {
+  has_too_many = is_turn_given and @queues.size > max_waiting
   keeps_leads = @waiting > 0 and not has_too_many
-  @lines.retain((_, line) => not line.is_idle() or (keeps_leads and line.lead > 0s))
+  @queues.retain((_, queue) => not queue.is_idle() or (keeps_leads and queue.lead > 0s))
 }
 
 // Leads are counted from the address whose turn is beginning, so a new one starts level with it.
 fn Lobby.lower_leads(edit self, amount: Duration) {
-  for _, edit line in @lines { line.lead = max(line.lead - amount, 0s) }
+  for _, edit queue in @queues { queue.lead = max(queue.lead - amount, 0s) }
 }
 
 fn Lobby.take_request(edit self, address: Str, kind: Kind) -> T {
-  edit line = @lines.get(address) else panic("a line that's waiting is kept")
+  edit queue = @queues.get(address) else panic("a queue that's waiting is kept")
   entry = match kind {
-    :question => line.questions.pop_front()
+    :read_only => queue.read_only.pop_front()
     :change => {
-      line.open_changes += 1
+      queue.open_changes += 1
       @open_changes += 1
-      line.changes.pop_front()
+      queue.changes.pop_front()
     }
   }
 
   @waiting -= 1
-  (entry else panic("the line has that kind waiting")).request
+  (entry else panic("the queue has that kind waiting")).request
 }
 
 // Ends a turn, which took `worked` of the server's time.
 pub fn Lobby.finish(edit self, address: Str, kind: Kind, worked: Duration, now: MonotonicTime) {
-  has_rivals = @lines.any((other, _) => other != address)
-  edit line = @lines.get_or_insert(address, Line {})
-  line.lead += worked
-  line.worked += worked
+  has_rivals = @queues.any((other, _) => other != address)
+  edit queue = @queues.get_or_insert(address, Queue {})
+  queue.lead += worked
+  queue.worked += worked
   match kind {
-    :question => @pause_ends_at = now + worked
+    :read_only => @pause_ends_at = now + worked
     :change => {
-      line.was_last_change_slow = worked > slow_change
-      line.open_changes -= 1
+      queue.was_last_change_slow = worked > slow_change
+      queue.open_changes -= 1
       @open_changes -= 1
     }
   }
 
   if not has_rivals { return }
 
-  cutoff = line.worked - max_backlog
-  while pop_stale(edit line.questions, cutoff) or pop_stale(edit line.changes, cutoff) {
+  cutoff = queue.worked - max_backlog
+  while pop_stale(edit queue.read_only, cutoff) or pop_stale(edit queue.changes, cutoff) {
     @waiting -= 1
   }
 }
@@ -171,7 +172,7 @@ fn pop_stale<T>(edit entries: Deque<Waiting<T>>, cutoff: Duration) -> Bool {
 }
 
 // The store decides a change in short slices, and a whole search between each two would starve it.
-// So while a change is open, each question is followed by a pause as long as itself.
+// So while a change is open, each read-only turn is followed by a pause as long as itself.
 pub fn Lobby.pause_left(self, now: MonotonicTime) -> Duration? {
   if @open_changes > 0 and now < @pause_ends_at { @pause_ends_at - now } else { none }
 }

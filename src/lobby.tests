@@ -4,7 +4,7 @@ type Desk { lobby: Lobby<Duration> = Lobby(), now: MonotonicTime }
 fn Desk.new() -> Desk { Desk { now: Clock.monotonic() } }
 
 fn Desk.ask(edit self, address: Str, cost: Duration, times: Int = 1) {
-  for _ in 0..times { @lobby.join(address, :question, cost) }
+  for _ in 0..times { @lobby.join(address, :read_only, cost) }
 }
 
 // Returns the address whose question was answered.
@@ -79,7 +79,7 @@ test "an address that has the server to itself loses nothing" {
   var desk = Desk()
   desk.ask("a", 1s, 100)
   for _ in 0..100 { expect desk.answer() == "a" }
-  expect desk.answer() is none and desk.lobby.lines.is_empty()
+  expect desk.answer() is none and desk.lobby.queues.is_empty()
 }
 
 test "floods leave room for a tablet, and forged addresses can't fill the memory" {
@@ -94,9 +94,9 @@ test "floods leave room for a tablet, and forged addresses can't fill the memory
 
 test "forged addresses that have had their turns are forgotten, though someone is always waiting" {
   var desk = Desk()
-  for forged in 0..8_192 { desk.lobby.lines["{forged}"] = Line { lead: 1ms } }
+  for forged in 0..8_192 { desk.lobby.queues["{forged}"] = Queue { lead: 1ms } }
   desk.ask("tablet", 1ms, 2)
-  expect desk.answer() == "tablet" and desk.lobby.lines.size == 1
+  expect desk.answer() == "tablet" and desk.lobby.queues.size == 1
 }
 
 test "while a change is open, the store gets as much time as the last question took" {
@@ -163,7 +163,7 @@ test "each request gets one turn, and only a change waits for the disk" (events:
       expect waiting.swap_remove(turn.request) == turn
       match turn.kind {
         :change => open.push(turn.address)
-        :question => lobby.finish(turn.address, :question, 0s, now)
+        :read_only => lobby.finish(turn.address, :read_only, 0s, now)
       }
     }
 

@@ -26,7 +26,9 @@ EntryIndexes is store.Indexes<Int, Entry> {
   }
 }
 
-// `revision` counts the changes so far. An observation's number is the revision that added it.
+// `revision` goes up by one whenever an observation is added, withdrawn or brought back, so a
+// change that's refused or alters nothing isn't counted. An observation's number is the revision
+// that added it.
 pub type Notebook {
   pub readonly revision: Int = 0,
   entries: store.Table<Int, Entry, store.InMemory, EntryIndexes> = store.Table(),
@@ -89,7 +91,7 @@ pub fn Notebook.add(edit self, observation: Observation) -> Int {
   @revision
 }
 
-pub fn Notebook.can_withdraw(self, number: Int) -> Bool {
+pub fn Notebook.is_standing(self, number: Int) -> Bool {
   claim if @is_well_formed() {
     result == any evidence: Evidence { @site().stands(evidence) and evidence.number == number }
   }

@@ -94,7 +94,8 @@ pub fn parse(body: [u8]) -> Request fails Mistake {
   }
 }
 
-// Returns true if the datagram has to go to the store. A later page or a mistake doesn't.
+// Returns true if the datagram has to go to the store. A later page doesn't, and nor does a
+// request that can't be read. A slip does, since it may be a late copy of one that was saved.
 pub fn is_change(datagram: [u8]) -> Bool {
   (heading, body) = split_heading(datagram) else return false
   parsed = parse(body) catch _ { return false }

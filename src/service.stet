@@ -11,7 +11,7 @@ import ./promises { is_answer, is_error, is_report, is_written_as }
 import ./reply { Reply }
 import ./request { Change, Heading, Mistake, Question, Request, Tag }
 import ./state { database, Full, Outcome, State }
-import ./timesheet { Span, Work }
+import ./timesheet { Interval, Work }
 
 // Returns the datagram to send back, if any. If it waits for the store, it notes that in `work`.
 pub fn respond(datagram: [u8], max_changes: Size, edit work: Work) -> Text? {
@@ -111,7 +111,7 @@ fn refusal(site: Site, proposed: Observation) -> Reply? {
   :listing("refused", try order.find_conflict(site, proposed), site.revision)
 }
 
-data Decision { outcome: Outcome, span: Span }
+data Decision { outcome: Outcome, deciding: Interval }
 
 fn make_change(tag: Tag, change: Change, max_changes: Size, edit work: Work) -> Reply {
   decision = database.change(rules.no_caller(), (state, _) => {
@@ -119,7 +119,7 @@ fn make_change(tag: Tag, change: Change, max_changes: Size, edit work: Work) -> 
 
     began = Clock.monotonic()
     outcome = state.submit(tag, change, max_changes)
-    Decision { outcome, span: Span { began, ended: Clock.monotonic() } }
+    Decision { outcome, deciding: Interval { began, ended: Clock.monotonic() } }
   }) catch e {
     work.resumed_at = Clock.monotonic()
     match e {
@@ -132,7 +132,7 @@ fn make_change(tag: Tag, change: Change, max_changes: Size, edit work: Work) -> 
     }
   }
 
-  work = Work { resumed_at: Clock.monotonic(), deciding: decision.span }
+  work = Work { resumed_at: Clock.monotonic(), deciding: decision.deciding }
   report(database.state(), change, decision.outcome)
     else panic("the store shows the receipt that it saved")
 }

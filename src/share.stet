@@ -4,7 +4,7 @@
 pub type Percent = Int where 1 <= it <= 100
 
 // How far an address may run ahead of its share, so that a few slow requests in a row are answered.
-const max_lead = 1s
+const max_overdraft = 1s
 
 pub shared port Shares = Ledger { allows, charge }
 
@@ -15,7 +15,7 @@ pub fn Ledger.new(share: Percent) -> Ledger { Ledger { share } }
 
 pub fn Ledger.allows(self, address: Str, now: MonotonicTime) -> Bool {
   even_at = @even_at.get(address) else return true
-  even_at <= now + max_lead
+  even_at <= now + max_overdraft
 }
 
 // Counts work that has just ended.

@@ -220,7 +220,7 @@ pub fn State.submit(edit self, tag: Tag, change: Change, max_changes: Size) -> O
   if change is :record(proposed) and slip.first_in(proposed) is some(mistake) { fail mistake }
 
   // A wrong observation can always be withdrawn, which at most doubles the receipts.
-  is_correction = change is :withdraw(number) and @notebook.can_withdraw(number)
+  is_correction = change is :withdraw(number) and @notebook.is_standing(number)
   if @receipts.size() >= max_changes and not is_correction { fail Full {} }
 
   outcome = match change {
@@ -271,8 +271,7 @@ fn State.restore(edit self, number: Int) -> Outcome {
   }
 
   wanted = @notebook.site().recorded_as(number) else return :missing(number)
-  already_stands = @notebook.can_withdraw(number)
-  if already_stands { return :restored(number) }
+  if @notebook.is_standing(number) { return :restored(number) }
 
   // What was recorded or restored in its absence may contradict it.
   if order.find_conflict(@notebook.site(), wanted) is not none {

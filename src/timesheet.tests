@@ -19,7 +19,7 @@ test "a change takes just its own time, whatever runs while it's queued, decided
   pass(edit sheet, edit now, queued)
   began = now
   pass(edit sheet, edit now, decided)
-  deciding = Span { began, ended: now }
+  deciding = Interval { began, ended: now }
   pass(edit sheet, edit now, saved)
 
   expect sheet.finish(Work { resumed_at: now, deciding }, now + Int(wording) * 1ms)

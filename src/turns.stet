@@ -23,7 +23,7 @@ const change_ended = tasks.Notify.new()
 pub fn serve(socket: net.Socket, rate: PerSecond, share: Percent, max_changes: Size) {
   with Shares = Ledger(share), Paces = Pacer(rate), Times = Timesheet(), Turns = Lobby<Datagram>() {
     tasks.workers<Turn<Datagram>>(
-      max_tasks: lobby.max_open_changes + 1,  // One is always left for questions.
+      max_tasks: lobby.max_open_changes + 1,  // One is always left for read-only requests.
       limits: tasks.request_limits,
       () => wait_for_turn(socket, rate),
       turn => handle(socket, turn.request, turn.kind, max_changes),
@@ -32,7 +32,7 @@ pub fn serve(socket: net.Socket, rate: PerSecond, share: Percent, max_changes: S
 }
 
 fn admit(take datagram: Datagram) {
-  // A datagram is held to its sender's own share and rate, and waits in its sender's own line.
+  // A datagram is held to its sender's own share and rate, and waits in its sender's own queue.
   claim before Shares.allows(asked, _) { datagram.is_from(asked) }
   claim before Paces.admits(counted, _) { datagram.is_from(counted) }
   claim before Turns.join(address, _, joined) { joined.is_from(address) }
@@ -45,10 +45,11 @@ fn admit(take datagram: Datagram) {
   if not Shares.allows(address, now) { return }
   if not Paces.admits(address, now) { return }
 
-  Turns.join(address, if request.is_change(datagram.bytes) { :change } else { :question }, datagram)
+  kind: Kind = if request.is_change(datagram.bytes) { :change } else { :read_only }
+  Turns.join(address, kind, datagram)
 }
 
-// Moves what has arrived into the lobby, since the socket's buffer is one line for all addresses.
+// Moves what has arrived into the lobby, since the socket's buffer is one queue for all addresses.
 fn admit_arrivals(socket: net.Socket) {
   for _ in 0..lobby.max_waiting {
     datagram = receive_now(socket) else break
@@ -142,5 +143,5 @@ unique type OpenTurn { address: Text, kind: Kind, began: MonotonicTime }
 
 // How much of a change's time was spent waiting isn't known, so none of it is counted.
 fn abandon_turn(address: Str, kind: Kind, began: MonotonicTime) {
-  end_turn(address, kind, if kind is :question { Clock.monotonic() - began } else { 0s })
+  end_turn(address, kind, if kind is :read_only { Clock.monotonic() - began } else { 0s })
 }
